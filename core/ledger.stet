@@ -1,0 +1,123 @@
+// The record of a run: how much time has elapsed, and what became of each timer. A timer can only
+// fire through a Ledger, so its claims hold whatever the scheduler or the user's program does.
+
+// Timers are numbered from 0, in the order in which they were set.
+pub type TimerId = Size
+
+// Every Duration in this module is a time since the start of the run, unless it's called a delay.
+pub type Status = pending | fired(Duration) | canceled(Duration)
+
+pub data Timer<Label: Owned + Copy> {
+  id: TimerId,
+  label: Label,
+  set_at: Duration,
+  deadline: Duration,
+  status: Status,
+}
+
+pub type Action = set(TimerId) | fired(TimerId) | canceled(TimerId)
+pub data Entry { at: Duration, action: Action }
+
+pub type Ledger<Label: Owned + Copy> {
+  pub readonly elapsed: Duration,
+  pub readonly timers: List<Timer<Label>>,
+  pub readonly history: List<Entry>,
+}
+  claim @elapsed >= 0s
+  claim every id, timer in @timers { timer.id == id }
+
+  // No timer fires before its deadline.
+  claim every timer in @timers {
+    if timer.status is :fired(at) { timer.deadline <= at }
+  }
+
+  // The history agrees with the timers, so it can't show one as both canceled and fired.
+  claim every entry in @history { is_true_of(entry, @timers) }
+
+  // Elapsed time never goes backward.
+  claim every entry in @history { entry.at <= @elapsed }
+  claim every i in 1..@history.size { @history[i - 1].at <= @history[i].at }
+  claim every method { @elapsed >= old @elapsed }
+
+  // No timer is forgotten, and one that has fired or been canceled stays that way.
+  claim every method { only_settles(old @timers, @timers) }
+
+pub fn Ledger.new() -> Ledger<Label> {
+  claim result.elapsed == 0s and result.timers.is_empty() and result.history.is_empty()
+
+  Ledger { elapsed: 0s, timers: [], history: [] }
+}
+
+// Adds a pending timer. A negative delay means that it's due at once, as it does on a real clock.
+pub fn Ledger.set(edit self, take label: Label, delay: Duration) -> TimerId {
+  claim result == old @timers.size and @timers.size == result + 1
+  claim @timers[result].status == :pending and identical(@timers[result].label, old label)
+  claim @timers[result].deadline == @elapsed + max(delay, 0s)
+  claim identical(@timers[..result], old @timers) and @elapsed == old @elapsed
+
+  id = @timers.size
+  deadline = @elapsed + max(delay, 0s)
+  @timers.push(Timer { id, label, set_at: @elapsed, deadline, status: :pending })
+  @history.push(Entry { at: @elapsed, action: :set(id) })
+  id
+}
+
+// Returns false, and changes nothing, if the timer has already fired or been canceled.
+pub fn Ledger.cancel(edit self, id: TimerId) -> Bool {
+  require id < @timers.size
+  claim result == (old self).is_pending(id)
+  claim if result { @timers[id].status == :canceled(@elapsed) } else { identical(self, old self) }
+  claim changes_only(id, old @timers, @timers) and @elapsed == old @elapsed
+
+  if not @is_pending(id) { return false }
+  @timers[id].status = :canceled(@elapsed)
+  @history.push(Entry { at: @elapsed, action: :canceled(id) })
+  true
+}
+
+pub fn Ledger.fire(edit self, id: TimerId) {
+  proved require @is_pending(id) and @timers[id].deadline <= @elapsed
+  claim @timers[id].status == :fired(@elapsed)
+  claim changes_only(id, old @timers, @timers) and @elapsed == old @elapsed
+
+  @timers[id].status = :fired(@elapsed)
+  @history.push(Entry { at: @elapsed, action: :fired(id) })
+}
+
+// Lets time pass, unless that time has already come.
+pub fn Ledger.wait_until(edit self, time: Duration) {
+  claim @elapsed == max(old @elapsed, time) and identical(@timers, old @timers)
+
+  @elapsed = max(@elapsed, time)
+}
+
+pub fn Ledger.is_pending(self, id: TimerId) -> Bool {
+  claim result == (id < @timers.size and @timers[id].status == :pending)
+
+  id < @timers.size and @timers[id].status is :pending
+}
+
+spec fn is_true_of<Label: Owned + Copy>(entry: Entry, timers: [Timer<Label>]) -> Bool {
+  match entry.action {
+    :set(id) => id < timers.size and timers[id].set_at == entry.at
+    :fired(id) => id < timers.size and timers[id].status == :fired(entry.at)
+    :canceled(id) => id < timers.size and timers[id].status == :canceled(entry.at)
+  }
+}
+
+// Whether every earlier timer is still there, and only the status of a pending one has changed.
+spec fn only_settles<Label: Owned + Copy>(before: [Timer<Label>], after: [Timer<Label>]) -> Bool {
+  before.size <= after.size and every id, timer in before {
+    identical(after[id], Timer { ..timer, status: after[id].status })
+      and (timer.status == :pending or after[id].status == timer.status)
+  }
+}
+
+spec fn changes_only<Label: Owned + Copy>(
+  id: TimerId,
+  before: [Timer<Label>],
+  after: [Timer<Label>],
+) -> Bool {
+  before.size == after.size
+    and every other, timer in before { other == id or identical(after[other], timer) }
+}
