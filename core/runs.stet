@@ -1,0 +1,39 @@
+// One run of a user's program, from its start event to its ending.
+
+import ./clock { Ending, Event, VirtualClock }
+import ./ledger { Ledger, Timer }
+import ./limits { Limits }
+
+// The code under test. A stored function can't use ports, so every run of it can be repeated.
+pub data Program<State: Owned + Copy, Label: Owned + Copy> {
+  // The state that each run begins with.
+  start: State,
+  // This is called with `:start`, and then once for each timer that fires.
+  step: fn(edit State, Event<Label>, edit VirtualClock<Label>),
+}
+
+pub type Run<State: Owned + Copy, Label: Owned + Copy> {
+  // The program's state after its last step.
+  pub readonly state: State,
+  pub readonly ending: Ending,
+  pub readonly ledger: Ledger<Label>,
+}
+
+// The timers that were still pending when the run ended.
+pub fn Run.pending(self) -> List<Timer<Label>> {
+  @ledger.timers.filter(timer => timer.status is :pending)
+}
+
+pub fn play<State: Owned + Copy, Label: Owned + Copy>(
+  program: Program<State, Label>,
+  limits: Limits,
+) -> Run<State, Label> {
+  var state = copy program.start, clock = VirtualClock<Label>.new(limits)
+  program.step(edit state, :start, edit clock)
+  loop {
+    match clock.advance() {
+      :fired(id) => program.step(edit state, :fired(clock.ledger.timers[id].label, id), edit clock)
+      :ended(ending) => return Run { state, ending, ledger: clock.ledger }
+    }
+  }
+}

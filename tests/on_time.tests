@@ -1,0 +1,90 @@
+import awkward { Event, Limits, Program, TimerId, VirtualClock }
+import ./programs { alarms, ticker }
+
+const a_minute = Limits { run_for: 1m }
+
+test "timers fire at their deadlines, and ties in the order in which they were set" {
+  run = awkward.run(alarms([("c", 2s), ("b", 1s), ("a", 2s), ("z", -5s)]), a_minute)
+  expect run.state == [("z", 0s), ("b", 1s), ("c", 2s), ("a", 2s)]
+  expect run.ending == :idle and run.pending().is_empty()
+}
+
+test "a program that sets no timers is idle at once" {
+  run = awkward.run(alarms([]), a_minute)
+  expect run.ending == :idle and run.ledger.elapsed == 0s
+}
+
+test "a timer at the very end of the run fires, and a later one stays pending" {
+  never_due = Duration.from_seconds(Int.max_value())
+  run = awkward.run(alarms([("last", 1m), ("after", 1m + 1us), ("never", never_due)]), a_minute)
+  expect run.state == [("last", 1m)] and run.ending == :out_of_time
+  expect run.pending().map(timer => timer.label) == ["after", "never"]
+}
+
+fn cancel_a_tie(edit second: TimerId, event: Event<Text>, edit clock: VirtualClock<Text>) {
+  match event {
+    :start => {
+      clock.set("first", 1s)
+      second = clock.set("second", 1s)
+    }
+    :fired(_, _) => clock.cancel(second)
+  }
+}
+
+test "a timer that's canceled at the instant of its deadline doesn't fire" {
+  run = awkward.run(Program<TimerId, Text> { start: 0, step: cancel_a_tie }, a_minute)
+  expect run.ledger.timers.map(timer => timer.status) == [:fired(1s), :canceled(1s)]
+}
+
+fn finish_early(edit seen: Moment, event: Event<Text>, edit clock: VirtualClock<Text>) {
+  seen = clock.now()
+  match event {
+    :start => for label in ["first", "second"] { clock.set(label, 5s) }
+    :fired(_, _) => clock.finish()
+  }
+}
+
+test "nothing fires after the program has finished" {
+  run = awkward.run(Program { start: Moment.epoch(), step: finish_early }, a_minute)
+  expect run.ending == :finished and run.pending().map(timer => timer.label) == ["second"]
+}
+
+test "the calendar clock follows elapsed time from the start that's given" {
+  limits = Limits { run_for: 1m, starts_at: Moment.from_seconds(100) }
+  run = awkward.run(Program { start: Moment.epoch(), step: finish_early }, limits)
+  expect run.state == Moment.from_seconds(105)
+}
+
+test "a loop that never lets time advance is stalled" {
+  run = awkward.run(ticker(each(0s, -1s)), a_minute)
+  expect run.ending == :stalled and run.state == 10_000 and run.ledger.elapsed == 0s
+}
+
+fn multiply(edit _state: Int, _event: Event<Text>, edit clock: VirtualClock<Text>) {
+  clock.set("left", 0s)
+  clock.set("right", 0s)
+}
+
+test "a loop that doubles its timers is stalled too" {
+  expect awkward.run(Program { start: 0, step: multiply }, a_minute).ending == :stalled
+}
+
+test "a crowd of timers with one deadline isn't a loop" {
+  limits = Limits { run_for: 1m, max_immediate_firings: 2 }
+  run = awkward.run(alarms([("a", 1s), ("b", 1s), ("c", 1s)]), limits)
+  expect run.ending == :idle and run.state.size == 3
+}
+
+fn tick_and_echo(edit _state: Int, event: Event<Text>, edit clock: VirtualClock<Text>) {
+  if event is :fired("tick", _) { clock.set("echo", 0s) } else { clock.set("tick", 1s) }
+}
+
+test "immediate firings are counted afresh at each instant" {
+  limits = Limits { run_for: 5s, max_immediate_firings: 1 }
+  expect awkward.run(Program { start: 0, step: tick_and_echo }, limits).ending == :out_of_time
+}
+
+test "a loop that barely lets time advance is cut off" {
+  run = awkward.run(ticker(1us), Limits { run_for: 1m, max_firings: 500 })
+  expect run.ending == :out_of_firings and run.state == 500
+}

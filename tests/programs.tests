@@ -1,0 +1,37 @@
+// Small programs that several test files run.
+import awkward { Event, Program, VirtualClock }
+
+// What a program saw: each timer's label, with the elapsed time when it fired.
+pub type Diary = List<(Text, Duration)>
+
+// Sets the given timers at the start, and writes down their firings.
+pub fn alarms(timers: List<(Text, Duration)>) -> Program<Diary, Text> {
+  Program { start: [], step: alarms_step(_, _, _, timers) }
+}
+
+fn alarms_step(
+  edit diary: Diary,
+  event: Event<Text>,
+  edit clock: VirtualClock<Text>,
+  timers: [(Text, Duration)],
+) {
+  match event {
+    :start => for (label, delay) in timers { clock.set(label, delay) }
+    :fired(label, _) => diary.push((label, clock.elapsed()))
+  }
+}
+
+// Counts ticks for ever, and sets each one when the one before has fired.
+pub fn ticker(period: Duration) -> Program<Int, Text> {
+  Program { start: 0, step: ticker_step(_, _, _, period) }
+}
+
+fn ticker_step(
+  edit ticks: Int,
+  event: Event<Text>,
+  edit clock: VirtualClock<Text>,
+  period: Duration,
+) {
+  if event is :fired(_, _) { ticks += 1 }
+  clock.set("tick", period)
+}
