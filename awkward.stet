@@ -4,6 +4,7 @@
 pub module
 
 import ./core/clock
+import ./core/disturbances
 import ./core/ledger
 import ./core/limits
 import ./core/runs
@@ -16,6 +17,10 @@ pub type Event<Label> = clock.Event<Label>
 pub type VirtualClock<Label> = clock.VirtualClock<Label>
 pub type TimerId = ledger.TimerId
 pub type Limits = limits.Limits
+
+// What can happen to a run.
+pub type Disturbance = disturbances.Disturbance
+pub type Kind = disturbances.Kind
 
 // The record of one run.
 pub type Run<State, Label> = runs.Run<State, Label>
@@ -31,5 +36,29 @@ pub fn run<State: Owned + Copy, Label: Owned + Copy>(
   program: Program<State, Label>,
   limits: Limits,
 ) -> Run<State, Label> {
-  runs.play(program, limits)
+  runs.play(program, limits, [])
+}
+
+pub type BadPlan = beyond_limits | never_happened(Disturbance)
+
+BadPlan is Shown {
+  fn text(self) -> Text {
+    match self {
+      :beyond_limits => "the limits don't allow these disturbances"
+      :never_happened(missed) => "the disturbance of timer #{missed.timer} never got its chance"
+    }
+  }
+}
+
+// Runs the program once with these disturbances, which are listed in the order that they happen.
+// It fails if one of them can't happen, since the run would then pass for a harder one.
+pub fn replay<State: Owned + Copy, Label: Owned + Copy>(
+  program: Program<State, Label>,
+  limits: Limits,
+  plan: [Disturbance],
+) -> Run<State, Label> fails BadPlan {
+  if not limits.allows(plan) { fail :beyond_limits }
+  replayed = runs.play(program, limits, plan)
+  if plan.get(replayed.plan.size) is some(missed) { fail :never_happened(missed) }
+  replayed
 }

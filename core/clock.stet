@@ -1,6 +1,7 @@
 // The virtual clock. A step function uses it to read the time and to set or cancel timers, and
 // between steps it decides which timer fires next.
 
+import ./disturbances { Disturbance }
 import ./ledger { Ledger, TimerId }
 import ./limits { Limits }
 
@@ -13,7 +14,8 @@ pub type Ending =
   | stalled         // Timers kept firing, and time didn't advance.
   | out_of_firings  // Time advanced, but max_firings timers had fired.
 
-// A timer's place in the queue. It stays there if the timer is canceled, and is skipped later.
+// A timer's place in the queue. It stays there if the timer is canceled or overtakes another, and
+// is skipped later.
 data Slot { due: Duration, id: TimerId }
 
 // Ties fire in the order in which they were set.
@@ -23,7 +25,15 @@ fn is_sooner(a: Slot, b: Slot) -> Bool { a.due < b.due or (a.due == b.due and a.
 pub unique type VirtualClock<Label: Owned + Copy> {
   internal readonly ledger: Ledger<Label>,
   limits: Limits,
+  // The disturbances for this run, in the order in which they happen.
+  plan: List<Disturbance>,
+  // How many of those have happened.
+  internal readonly applied: Size = 0,
   queue: Heap<Slot> = Heap(),
+  // The elapsed time at which the run ends.
+  horizon: Duration,
+  // The sum of the calendar's jumps.
+  calendar_shift: Duration = 0s,
   is_finished: Bool = false,
   firings: Size = 0,
   // How many timers have been both set and fired at the current instant.
@@ -33,13 +43,13 @@ pub unique type VirtualClock<Label: Owned + Copy> {
 // The time since the start of the run. It never goes backward, and stands still during a step.
 pub fn VirtualClock.elapsed(self) -> Duration { @ledger.elapsed }
 
-// What the calendar clock reads.
-pub fn VirtualClock.now(self) -> Moment { @limits.starts_at + @ledger.elapsed }
+// What the calendar clock reads. It can jump either way between steps, and timers ignore it.
+pub fn VirtualClock.now(self) -> Moment { @limits.starts_at + @ledger.elapsed + @calendar_shift }
 
 // Sets a timer that fires once, when the delay has elapsed. A negative delay counts as zero.
 pub fn VirtualClock.set(edit self, take label: Label, after: Duration) -> ignorable TimerId {
   id = @ledger.set(label, after)
-  @queue.push(Slot { due: @ledger.timers[id].deadline, id }, is_sooner)
+  @queue.push(Slot { due: @ledger.timers[id].due, id }, is_sooner)
   id
 }
 
@@ -53,8 +63,8 @@ pub fn VirtualClock.cancel(edit self, id: TimerId) -> ignorable Bool {
 // Says that the program is done. The run ends after this step, whatever is still pending.
 pub fn VirtualClock.finish(edit self) { @is_finished = true }
 
-internal fn VirtualClock.new(limits: Limits) -> VirtualClock<Label> {
-  VirtualClock { ledger: Ledger.new(), limits }
+internal fn VirtualClock.new(limits: Limits, plan: [Disturbance]) -> VirtualClock<Label> {
+  VirtualClock { ledger: Ledger.new(), limits, plan, horizon: limits.run_for }
 }
 
 internal type Turn = fired(TimerId) | ended(Ending)
@@ -62,14 +72,45 @@ internal type Turn = fired(TimerId) | ended(Ending)
 // Lets time pass until the next timer is due and fires it, or says why the run is over.
 internal fn VirtualClock.advance(edit self) -> Turn {
   if @is_finished { return :ended(:finished) }
-  slot = @soonest() else return :ended(:idle)
-  if slot.due > @limits.run_for {
-    @wait_until(@limits.run_for)
-    return :ended(:out_of_time)
-  }
+  loop {
+    slot = @soonest() else return :ended(:idle)
+    if slot.due > @horizon {
+      @wait_until(@horizon)
+      return :ended(:out_of_time)
+    }
 
-  @wait_until(slot.due)
-  @fire(slot.id)
+    @wait_until(slot.due)
+    disturbance = @disturbance_for(slot.id) else return @fire(slot.id)
+    @applied += 1
+    @ledger.note(disturbance)
+    match disturbance.kind {
+      :overtaken_by(other) => return @fire(other)
+      :late(delay) => {
+        @ledger.hold_back(slot.id, delay)
+        @queue.pop(is_sooner)
+        @queue.push(Slot { due: @ledger.timers[slot.id].due, id: slot.id }, is_sooner)
+        @horizon += delay
+      }
+      :suspension(length) => {
+        @wait_until(@ledger.elapsed + length)
+        @horizon += length
+      }
+      :jump_forward(distance) => @calendar_shift += distance
+      :jump_back(distance) => @calendar_shift -= distance
+    }
+  }
+}
+
+// Returns the plan's next disturbance, if it can happen now that this timer is about to fire.
+fn VirtualClock.disturbance_for(self, id: TimerId) -> Disturbance? {
+  next = try @plan.get(@applied)
+  if next.timer != id { return none }
+  if next.kind is :overtaken_by(other) and (other == id or not @is_ready(other)) { return none }
+  next
+}
+
+fn VirtualClock.is_ready(self, id: TimerId) -> Bool {
+  @ledger.is_pending(id) and @ledger.timers[id].due <= @ledger.elapsed
 }
 
 // Returns the slot of the pending timer that's due first, and leaves it at the front of the queue.

@@ -1,6 +1,8 @@
 // The record of a run: how much time has elapsed, and what became of each timer. A timer can only
 // fire through a Ledger, so its claims hold whatever the scheduler or the user's program does.
 
+import ./disturbances { Disturbance }
+
 // Timers are numbered from 0, in the order in which they were set.
 pub type TimerId = Size
 
@@ -12,10 +14,12 @@ pub data Timer<Label: Owned + Copy> {
   label: Label,
   set_at: Duration,
   deadline: Duration,
+  // When it's ready to fire. That's its deadline, unless a disturbance has made it late.
+  due: Duration,
   status: Status,
 }
 
-pub type Action = set(TimerId) | fired(TimerId) | canceled(TimerId)
+pub type Action = set(TimerId) | fired(TimerId) | canceled(TimerId) | disturbed(Disturbance)
 pub data Entry { at: Duration, action: Action }
 
 pub type Ledger<Label: Owned + Copy> {
@@ -24,7 +28,7 @@ pub type Ledger<Label: Owned + Copy> {
   pub readonly history: List<Entry>,
 }
   claim @elapsed >= 0s
-  claim every id, timer in @timers { timer.id == id }
+  claim every id, timer in @timers { timer.id == id and timer.deadline <= timer.due }
 
   // No timer fires before its deadline.
   claim every timer in @timers {
@@ -53,11 +57,12 @@ pub fn Ledger.set(edit self, take label: Label, delay: Duration) -> TimerId {
   claim result == old @timers.size and @timers.size == result + 1
   claim @timers[result].status == :pending and identical(@timers[result].label, old label)
   claim @timers[result].deadline == @elapsed + max(delay, 0s)
+  claim @timers[result].due == @timers[result].deadline
   claim identical(@timers[..result], old @timers) and @elapsed == old @elapsed
 
   id = @timers.size
   deadline = @elapsed + max(delay, 0s)
-  @timers.push(Timer { id, label, set_at: @elapsed, deadline, status: :pending })
+  @timers.push(Timer { id, label, set_at: @elapsed, deadline, due: deadline, status: :pending })
   @history.push(Entry { at: @elapsed, action: :set(id) })
   id
 }
@@ -76,12 +81,27 @@ pub fn Ledger.cancel(edit self, id: TimerId) -> Bool {
 }
 
 pub fn Ledger.fire(edit self, id: TimerId) {
-  proved require @is_pending(id) and @timers[id].deadline <= @elapsed
+  proved require @is_pending(id) and @timers[id].due <= @elapsed
   claim @timers[id].status == :fired(@elapsed)
   claim changes_only(id, old @timers, @timers) and @elapsed == old @elapsed
 
   @timers[id].status = :fired(@elapsed)
   @history.push(Entry { at: @elapsed, action: :fired(id) })
+}
+
+// Makes a timer that's ready to fire wait for a further delay.
+pub fn Ledger.hold_back(edit self, id: TimerId, delay: Duration) {
+  proved require @is_pending(id) and @timers[id].due <= @elapsed and delay >= 0s
+  claim @is_pending(id) and @timers[id].due == @elapsed + delay
+  claim changes_only(id, old @timers, @timers) and @elapsed == old @elapsed
+
+  @timers[id].due = @elapsed + delay
+}
+
+pub fn Ledger.note(edit self, disturbance: Disturbance) {
+  claim identical(@timers, old @timers) and @elapsed == old @elapsed
+
+  @history.push(Entry { at: @elapsed, action: :disturbed(disturbance) })
 }
 
 // Lets time pass, unless that time has already come.
@@ -102,14 +122,16 @@ spec fn is_true_of<Label: Owned + Copy>(entry: Entry, timers: [Timer<Label>]) ->
     :set(id) => id < timers.size and timers[id].set_at == entry.at
     :fired(id) => id < timers.size and timers[id].status == :fired(entry.at)
     :canceled(id) => id < timers.size and timers[id].status == :canceled(entry.at)
+    :disturbed(_) => true
   }
 }
 
-// Whether every earlier timer is still there, and only the status of a pending one has changed.
+// Whether every earlier timer is still there, and only a pending one has changed, in its
+// status or in when it's due.
 spec fn only_settles<Label: Owned + Copy>(before: [Timer<Label>], after: [Timer<Label>]) -> Bool {
   before.size <= after.size and every id, timer in before {
-    identical(after[id], Timer { ..timer, status: after[id].status })
-      and (timer.status == :pending or after[id].status == timer.status)
+    identical(after[id], Timer { ..timer, due: after[id].due, status: after[id].status })
+      and (timer.status == :pending or identical(after[id], timer))
   }
 }
 

@@ -1,6 +1,7 @@
 // One run of a user's program, from its start event to its ending.
 
 import ./clock { Ending, Event, VirtualClock }
+import ./disturbances { Disturbance }
 import ./ledger { Ledger, Timer }
 import ./limits { Limits }
 
@@ -17,6 +18,8 @@ pub type Run<State: Owned + Copy, Label: Owned + Copy> {
   pub readonly state: State,
   pub readonly ending: Ending,
   pub readonly ledger: Ledger<Label>,
+  // The disturbances that happened, in order.
+  pub readonly plan: List<Disturbance>,
 }
 
 // The timers that were still pending when the run ended.
@@ -24,16 +27,20 @@ pub fn Run.pending(self) -> List<Timer<Label>> {
   @ledger.timers.filter(timer => timer.status is :pending)
 }
 
+// If a disturbance never gets its chance, the run goes on without it and those after it.
 pub fn play<State: Owned + Copy, Label: Owned + Copy>(
   program: Program<State, Label>,
   limits: Limits,
+  plan: [Disturbance],
 ) -> Run<State, Label> {
-  var state = copy program.start, clock = VirtualClock<Label>.new(limits)
+  var state = copy program.start, clock = VirtualClock<Label>.new(limits, plan)
   program.step(edit state, :start, edit clock)
   loop {
     match clock.advance() {
       :fired(id) => program.step(edit state, :fired(clock.ledger.timers[id].label, id), edit clock)
-      :ended(ending) => return Run { state, ending, ledger: clock.ledger }
+      :ended(ending) => {
+        return Run { state, ending, ledger: clock.ledger, plan: plan[..clock.applied] }
+      }
     }
   }
 }

@@ -1,0 +1,33 @@
+// The ways in which a real clock differs from a perfect one.
+
+import ./ledger { TimerId }
+
+// Something that happens just as a timer is about to fire.
+pub data Disturbance { timer: TimerId, kind: Kind }
+
+pub type Kind =
+  // The timer is held back for this long, while the others fire as usual.
+  | late(Duration)
+  // This other timer, which is also due, fires first.
+  | overtaken_by(TimerId)
+  // Nothing fires for this long, though elapsed time and the calendar go on.
+  | suspension(Duration)
+  // The calendar clock moves, and elapsed time doesn't.
+  | jump_forward(Duration)
+  | jump_back(Duration)
+
+// Returns the same disturbance at another size. A swap has no size, so it doesn't change.
+internal fn Disturbance.resized(self, size: Duration) -> Disturbance {
+  kind: Kind = match @kind {
+    :late(_) => :late(size)
+    :overtaken_by(other) => :overtaken_by(other)
+    :suspension(_) => :suspension(size)
+    :jump_forward(_) => :jump_forward(size)
+    :jump_back(_) => :jump_back(size)
+  }
+
+  Disturbance { timer: @timer, kind }
+}
+
+// Two disturbances have the same shape if they differ only in size.
+internal fn Disturbance.shape(self) -> Disturbance { @resized(0s) }

@@ -1,0 +1,92 @@
+import awkward { Disturbance, Event, Kind, Limits, Program, TimerId, VirtualClock }
+import ./programs { Diary, alarms, ticker }
+
+const limits = Limits { run_for: 10s, max_lateness: 2s, max_disturbances: 3 }
+
+fn at(timer: TimerId, kind: Kind) -> Disturbance { Disturbance { timer, kind } }
+
+// Timers 1 and 2 are tied.
+fn diary(plan: [Disturbance]) -> Diary {
+  awkward.replay(alarms([("a", 1s), ("b", 2s), ("c", 2s), ("d", 5s)]), limits, plan).state
+}
+
+test "other timers pass one that's late" {
+  expect diary([at(0, :late(1500ms))]) == [("b", 2s), ("c", 2s), ("a", 2500ms), ("d", 5s)]
+}
+
+test "a late timer that lands on another's deadline keeps the order in which they were set" {
+  expect diary([at(0, :late(1s))]) == [("a", 2s), ("b", 2s), ("c", 2s), ("d", 5s)]
+}
+
+test "a tie can be swapped" {
+  expect diary([at(1, :overtaken_by(2))]) == [("a", 1s), ("c", 2s), ("b", 2s), ("d", 5s)]
+}
+
+test "timers that fall due in a suspension fire together when it ends" {
+  expect diary([at(0, :suspension(3s))]) == [("a", 4s), ("b", 4s), ("c", 4s), ("d", 5s)]
+}
+
+test "overdue timers are tied" {
+  plan = [at(0, :suspension(3s)), at(0, :overtaken_by(2))]
+  expect diary(plan) == [("c", 4s), ("a", 4s), ("b", 4s), ("d", 5s)]
+}
+
+test "a swap can't fire a timer that isn't due, has fired or doesn't exist" {
+  swap = at(1, :overtaken_by(each(0, 1, 3, 99)))
+  expect diary([swap]) fails :never_happened(_)
+}
+
+test "a swap can't fire a timer that's being held back" {
+  expect diary([at(1, :late(1s)), at(2, :overtaken_by(1))]) fails :never_happened(_)
+}
+
+test "a plan that's out of order is refused" {
+  missed = at(0, :late(1ms))
+  expect diary([at(3, :late(1ms)), missed]) fails :never_happened(Disturbance { timer: 0, .. })
+}
+
+fn read_clocks(
+  edit readings: List<(Duration, Moment)>,
+  event: Event<Text>,
+  edit clock: VirtualClock<Text>,
+) {
+  if event is :fired(_, _) { readings.push((clock.elapsed(), clock.now())) }
+  if readings.size < 3 { clock.set("read", 1s) }
+}
+
+test "a jump moves the calendar for good, and leaves elapsed time and timers alone" {
+  program = Program<List<(Duration, Moment)>, Text> { start: [], step: read_clocks }
+  run = awkward.replay(program, limits, [at(0, :jump_back(1h)), at(2, :jump_forward(1m))])
+  start = limits.starts_at
+  expect run.state == [(1s, start + 1s - 1h), (2s, start + 2s - 1h), (3s, start + 3s - 59m)]
+}
+
+test "lateness and suspensions don't use up the run's time" {
+  run = awkward.replay(ticker(1s), limits, [at(2, :suspension(1m)), at(9, :late(2s))])
+  expect run.state == 10 and run.ledger.elapsed == 72s
+}
+
+test "a disturbance can be as large as its limit, and no larger" {
+  (largest, too_large): (Kind, Kind) = each(
+    (:late(2s), :late(2s + 1us)),
+    (:suspension(1m), :suspension(1m + 1us)),
+    (:jump_forward(1h), :jump_forward(1h + 1us)),
+    (:jump_back(1h), :jump_back(1h + 1us)),
+  )
+
+  expect diary([at(0, largest)]).size == 4
+  expect diary([at(0, too_large)]) fails :beyond_limits
+}
+
+test "a timer can't be made early, or be held back twice" {
+  expect diary([at(0, :late(-1ms))]) fails :beyond_limits
+  expect diary([at(0, :late(2s)), at(0, :late(1s))]) fails :beyond_limits
+}
+
+test "a plan can't have too many disturbances" {
+  expect diary(List.filled_by(4, timer => at(timer, :late(1ms)))) fails :beyond_limits
+}
+
+test "calm limits allow nothing" (disturbance: Disturbance) {
+  expect not Limits.calm(1m).allows([disturbance])
+}
