@@ -1,0 +1,138 @@
+// Compares the clock with a slow, plain one, on generated programs and disturbances.
+import awkward { Disturbance, Ending, Event, Kind, Limits, Program, Status, VirtualClock }
+
+// With so few values, timers often tie, and disturbances often find their timer.
+type Small = Int where 0 <= it <= 4
+type Request = set(Small) | set_in_past | cancel(Small) | finish
+
+// The first list is for the start, and each of the others is for one firing.
+type Script = List<List<Request>>
+
+// What the program has seen. A reading is a timer's id, the elapsed time and the calendar.
+data Seen { timers_set: Size = 0, readings: List<(Int, Duration, Moment)> = [] }
+
+const limits = Limits { run_for: 6s, max_lateness: 5s, max_disturbances: 1000 }
+
+fn follow(edit seen: Seen, event: Event<Int>, edit clock: VirtualClock<Int>, script: Script) {
+  if event is :fired(label, id) {
+    if label != id { panic("a timer fired with another's label") }
+    seen.readings.push((id, clock.elapsed(), clock.now()))
+  }
+
+  for request in script.get(seen.readings.size) else return {
+    match request {
+      :set(seconds) => seen.timers_set = clock.set(seen.timers_set, 1s * seconds) + 1
+      :set_in_past => seen.timers_set = clock.set(seen.timers_set, -1s) + 1
+      :cancel(id) => if id < seen.timers_set { clock.cancel(id) }
+      :finish => clock.finish()
+    }
+  }
+}
+
+data ModelTimer { id: Size, due: Duration, status: Status = :pending }
+
+data Model {
+  timers: List<ModelTimer> = [],
+  elapsed: Duration = 0s,
+  calendar: Moment = limits.starts_at,
+  end: Duration = limits.run_for,
+  is_finished: Bool = false,
+  readings: List<(Int, Duration, Moment)> = [],
+  plan: List<Disturbance> = [],
+}
+
+fn Model.obey(edit self, script: Script) {
+  for request in script.get(@readings.size) else return {
+    match request {
+      :set(seconds) => @timers.push(ModelTimer { id: @timers.size, due: @elapsed + 1s * seconds })
+      :set_in_past => @timers.push(ModelTimer { id: @timers.size, due: @elapsed })
+      :cancel(id) => if @timers.get(id)?.status == :pending {
+        @timers[id].status = :canceled(@elapsed)
+      }
+      :finish => @is_finished = true
+    }
+  }
+}
+
+fn Model.pass(edit self, time: Duration) {
+  @elapsed += time
+  @calendar += time
+}
+
+// The model makes up the plan as it goes, so that every disturbance in it happens.
+type Whim = none_now | late(Small) | swap(Small) | suspend(Small) | forward(Small) | back(Small)
+
+fn Model.kind_of(self, whim: Whim, others_ready: [ModelTimer]) -> Kind? {
+  match whim {
+    :none_now => none
+    :late(n) => :late(1s * (n + 1))
+    :swap(n) => :overtaken_by((try others_ready.get(n % max(others_ready.size, 1))).id)
+    :suspend(n) => :suspension(1s * (n + 1))
+    :forward(n) => :jump_forward(1s * (n + 1))
+    :back(n) => :jump_back(1s * (n + 1))
+  }
+}
+
+fn Model.run(edit self, script: Script, whims: [Whim]) -> Ending {
+  var turn = 0
+  @obey(script)
+  while not @is_finished {
+    pending = @timers.filter(timer => timer.status == :pending).sorted_by(timer => timer.due)
+    first = pending.first() else return :idle
+    if first.due > @elapsed {
+      if @elapsed == @end { return :out_of_time }
+      @pass(1s)
+      continue
+    }
+
+    var firing: Size? = first.id
+    others_ready = pending[1..].filter(timer => timer.due <= @elapsed)
+    whim = whims.get(turn) else :none_now
+    turn += 1
+    if @kind_of(whim, others_ready) is some(kind) {
+      plan = @plan + [Disturbance { timer: first.id, kind }]
+      if limits.allows(plan) {
+        @plan = plan
+        firing = @disturb(first.id, kind)
+      }
+    }
+
+    id = firing else continue
+    @timers[id].status = :fired(@elapsed)
+    @readings.push((id, @elapsed, @calendar))
+    @obey(script)
+  }
+
+  :finished
+}
+
+// Returns the timer that fires as a result, if one does.
+fn Model.disturb(edit self, id: Size, kind: Kind) -> Size? {
+  match kind {
+    :overtaken_by(other) => return other
+    :late(time) => {
+      @timers[id].due = @elapsed + time
+      @end += time
+    }
+    :suspension(time) => {
+      @pass(time)
+      @end += time
+    }
+    :jump_forward(time) => @calendar += time
+    :jump_back(time) => @calendar -= time
+  }
+
+  none
+}
+
+test "the clock agrees with a plain one" (first: [Small; 4], rest: Script, whims: List<Whim>) {
+  script: Script = [first.map(seconds => Request.set(seconds))] + rest
+  var model = Model {}
+  ending = model.run(script, whims)
+
+  program = Program { start: Seen {}, step: follow(_, _, _, script) }
+  run = awkward.replay(program, limits, model.plan)
+  expect run.state.readings == model.readings
+  expect run.ledger.timers.map(timer => timer.status) == model.timers.map(timer => timer.status)
+  expect run.ending == ending and run.ledger.elapsed == model.elapsed
+}
