@@ -3,7 +3,7 @@
 
 import ./disturbances { Disturbance }
 import ./ledger { Ledger, TimerId }
-import ./limits { Limits }
+import ./limits { Limits, is_within }
 
 pub type Event<Label: Owned + Copy> = start | fired(Label, TimerId)
 
@@ -14,8 +14,8 @@ pub type Ending =
   | stalled         // Timers kept firing, and time didn't advance.
   | out_of_firings  // Time advanced, but max_firings timers had fired.
 
-// A timer's place in the queue. It stays there if the timer is canceled or overtakes another, and
-// is skipped later.
+// A timer's place in the queue. It stays there when the timer fires, is canceled or is held back,
+// and is dropped once it reaches the front.
 data Slot { due: Duration, id: TimerId }
 
 // Ties fire in the order in which they were set.
@@ -24,9 +24,9 @@ fn is_sooner(a: Slot, b: Slot) -> Bool { a.due < b.due or (a.due == b.due and a.
 // It's unique so that a step function can't keep a copy, and turn time back by restoring it.
 pub unique type VirtualClock<Label: Owned + Copy> {
   internal readonly ledger: Ledger<Label>,
-  limits: Limits,
+  internal readonly limits: Limits,
   // The disturbances for this run, in the order in which they happen.
-  plan: List<Disturbance>,
+  internal readonly plan: List<Disturbance>,
   // How many of those have happened.
   internal readonly applied: Size = 0,
   queue: Heap<Slot> = Heap(),
@@ -39,6 +39,15 @@ pub unique type VirtualClock<Label: Owned + Copy> {
   // How many timers have been both set and fired at the current instant.
   immediate_firings: Size = 0,
 }
+  claim is_within(@limits, @plan) and @applied <= @plan.size
+
+  // The queue can't lose a timer.
+  claim is_heap(@queue.items(), is_sooner)
+  claim every timer in @ledger.timers {
+    if timer.status is :pending { @queue.items().has(Slot { due: timer.due, id: timer.id }) }
+  }
+
+  claim if @applied == 0 { @ledger.is_on_time() }
 
 // The time since the start of the run. It never goes backward, and stands still during a step.
 pub fn VirtualClock.elapsed(self) -> Duration { @ledger.elapsed }
@@ -48,6 +57,10 @@ pub fn VirtualClock.now(self) -> Moment { @limits.starts_at + @ledger.elapsed + 
 
 // Sets a timer that fires once, when the delay has elapsed. A negative delay counts as zero.
 pub fn VirtualClock.set(edit self, take label: Label, after: Duration) -> ignorable TimerId {
+  claim result == old @ledger.timers.size and @ledger.is_pending(result)
+  claim identical(@ledger.timers[result].label, old label)
+  claim @ledger.timers[result].deadline == old @elapsed() + max(after, 0s)
+
   id = @ledger.set(label, after)
   @queue.push(Slot { due: @ledger.timers[id].due, id }, is_sooner)
   id
@@ -56,6 +69,8 @@ pub fn VirtualClock.set(edit self, take label: Label, after: Duration) -> ignora
 // Returns false if the timer has already fired or been canceled. The id has to be from this run.
 pub fn VirtualClock.cancel(edit self, id: TimerId) -> ignorable Bool {
   require id < @ledger.timers.size
+  claim result == (old self).ledger.is_pending(id)
+  claim if result { @ledger.timers[id].status == :canceled(@elapsed()) }
 
   @ledger.cancel(id)
 }
@@ -64,6 +79,8 @@ pub fn VirtualClock.cancel(edit self, id: TimerId) -> ignorable Bool {
 pub fn VirtualClock.finish(edit self) { @is_finished = true }
 
 internal fn VirtualClock.new(limits: Limits, plan: [Disturbance]) -> VirtualClock<Label> {
+  proved require is_within(limits, plan)
+
   VirtualClock { ledger: Ledger.new(), limits, plan, horizon: limits.run_for }
 }
 
@@ -71,6 +88,14 @@ internal type Turn = fired(TimerId) | ended(Ending)
 
 // Lets time pass until the next timer is due and fires it, or says why the run is over.
 internal fn VirtualClock.advance(edit self) -> Turn {
+  claim if result is :fired(id) {
+    (old self).ledger.is_pending(id) and @ledger.timers[id].status == :fired(@elapsed())
+  }
+
+  claim if result is :ended(:idle) {
+    every timer in @ledger.timers { timer.status != :pending }
+  }
+
   if @is_finished { return :ended(:finished) }
   loop {
     slot = @soonest() else return :ended(:idle)
@@ -87,7 +112,6 @@ internal fn VirtualClock.advance(edit self) -> Turn {
       :overtaken_by(other) => return @fire(other)
       :late(delay) => {
         @ledger.hold_back(slot.id, delay)
-        @queue.pop(is_sooner)
         @queue.push(Slot { due: @ledger.timers[slot.id].due, id: slot.id }, is_sooner)
         @horizon += delay
       }
@@ -115,19 +139,34 @@ fn VirtualClock.is_ready(self, id: TimerId) -> Bool {
 
 // Returns the slot of the pending timer that's due first, and leaves it at the front of the queue.
 fn VirtualClock.soonest(edit self) -> Slot? {
+  claim identical(self, VirtualClock { ..old self, queue: @queue })
+  claim if result is some(slot) {
+    @ledger.is_pending(slot.id) and @ledger.timers[slot.id].due == slot.due
+  }
+
+  claim every timer in @ledger.timers {
+    if timer.status is :pending { result is some(slot) and slot.due <= timer.due }
+  }
+
   loop {
     slot = try @queue.peek()
-    if @ledger.is_pending(slot.id) { return slot }
+    if @ledger.is_pending(slot.id) and @ledger.timers[slot.id].due == slot.due { return slot }
     @queue.pop(is_sooner)
   }
 }
 
 fn VirtualClock.wait_until(edit self, time: Duration) {
+  proved require @applied > 0 or every timer in @ledger.timers {
+    if timer.status is :pending { time <= timer.due }
+  }
+
   if time > @ledger.elapsed { @immediate_firings = 0 }
   @ledger.wait_until(time)
 }
 
 fn VirtualClock.fire(edit self, id: TimerId) -> Turn {
+  proved require @is_ready(id)
+
   // Timers that were set earlier aren't counted, since a crowd of those isn't a loop.
   if @ledger.timers[id].set_at == @ledger.elapsed {
     if @immediate_firings >= @limits.max_immediate_firings { return :ended(:stalled) }

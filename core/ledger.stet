@@ -117,6 +117,17 @@ pub fn Ledger.is_pending(self, id: TimerId) -> Bool {
   id < @timers.size and @timers[id].status is :pending
 }
 
+// Whether every timer that fired did so exactly at its deadline, and no pending one is overdue.
+pub spec fn Ledger.is_on_time(self) -> Bool {
+  every timer in @timers {
+    timer.due == timer.deadline and match timer.status {
+      :pending => @elapsed <= timer.deadline
+      :fired(at) => at == timer.deadline
+      :canceled(_) => true
+    }
+  }
+}
+
 spec fn is_true_of<Label: Owned + Copy>(entry: Entry, timers: [Timer<Label>]) -> Bool {
   match entry.action {
     :set(id) => id < timers.size and timers[id].set_at == entry.at

@@ -3,7 +3,7 @@
 import ./clock { Ending, Event, VirtualClock }
 import ./disturbances { Disturbance }
 import ./ledger { Ledger, Timer }
-import ./limits { Limits }
+import ./limits { Limits, is_within }
 
 // The code under test. A stored function can't use ports, so every run of it can be repeated.
 pub data Program<State: Owned + Copy, Label: Owned + Copy> {
@@ -21,9 +21,17 @@ pub type Run<State: Owned + Copy, Label: Owned + Copy> {
   // The disturbances that happened, in order.
   pub readonly plan: List<Disturbance>,
 }
+  claim if @plan.is_empty() { @ledger.is_on_time() }
+  claim if @ending is :idle {
+    every timer in @ledger.timers { timer.status != :pending }
+  }
 
 // The timers that were still pending when the run ended.
 pub fn Run.pending(self) -> List<Timer<Label>> {
+  claim every timer in result { timer.status == :pending }
+  claim result.size + @ledger.timers.count(timer => timer.status is :fired(_) | :canceled(_))
+    == @ledger.timers.size
+
   @ledger.timers.filter(timer => timer.status is :pending)
 }
 
@@ -33,6 +41,8 @@ pub fn play<State: Owned + Copy, Label: Owned + Copy>(
   limits: Limits,
   plan: [Disturbance],
 ) -> Run<State, Label> {
+  proved require is_within(limits, plan)
+
   var state = copy program.start, clock = VirtualClock<Label>.new(limits, plan)
   program.step(edit state, :start, edit clock)
   loop {
