@@ -7,7 +7,9 @@ import ./core/clock
 import ./core/disturbances
 import ./core/ledger
 import ./core/limits
+import ./core/reports
 import ./core/runs
+import ./core/search
 
 pub type Span = limits.Span
 
@@ -22,6 +24,11 @@ pub type Limits = limits.Limits
 pub type Disturbance = disturbances.Disturbance
 pub type Kind = disturbances.Kind
 
+// What a search finds.
+pub type Report<Label> = reports.Report<Label>
+pub type Finding<Label> = reports.Finding<Label>
+pub type Problem = reports.Problem
+
 // The record of one run.
 pub type Run<State, Label> = runs.Run<State, Label>
 pub type Ending = clock.Ending
@@ -30,6 +37,18 @@ pub type Timer<Label> = ledger.Timer<Label>
 pub type Status = ledger.Status
 pub type Entry = ledger.Entry
 pub type Action = ledger.Action
+
+// Runs the program on time, and then with disturbances that the limits allow. `check` is given the
+// final state of each run.
+pub fn explore<State: Owned + Copy, Label: Owned + Copy>(
+  program: Program<State, Label>,
+  limits: Limits,
+  check: pure fn(State) -> Bool,
+) -> Report<Label> {
+  claim result.limits == limits
+
+  search.explore(program, limits, check)
+}
 
 // Runs the program once, with every timer on time.
 pub fn run<State: Owned + Copy, Label: Owned + Copy>(

@@ -11,6 +11,8 @@ pub data Program<State: Owned + Copy, Label: Owned + Copy> {
   start: State,
   // This is called with `:start`, and then once for each timer that fires.
   step: fn(edit State, Event<Label>, edit VirtualClock<Label>),
+  // Say this of a service, so that its timers only count as left running once it calls `finish`.
+  runs_forever: Bool = false,
 }
 
 pub type Run<State: Owned + Copy, Label: Owned + Copy> {
@@ -34,6 +36,8 @@ pub fn Run.pending(self) -> List<Timer<Label>> {
 
   @ledger.timers.filter(timer => timer.status is :pending)
 }
+
+internal fn Run.was_cut_off(self) -> Bool { @ending is :stalled | :out_of_firings }
 
 // If a disturbance never gets its chance, the run goes on without it and those after it.
 pub fn play<State: Owned + Copy, Label: Owned + Copy>(

@@ -1,5 +1,5 @@
 // Small programs that several test files run.
-import awkward { Event, Program, VirtualClock }
+import awkward { Disturbance, Event, Kind, Program, TimerId, VirtualClock }
 
 // What a program saw: each timer's label, with the elapsed time when it fired.
 pub type Diary = List<(Text, Duration)>
@@ -35,3 +35,32 @@ fn ticker_step(
   if event is :fired(_, _) { ticks += 1 }
   clock.set("tick", period)
 }
+
+pub data Request { timeout: TimerId = 0, has_timed_out: Bool = false }
+
+// Timer 0 is a reply that comes after this delay, and timer 1 is its timeout of a second.
+pub fn request(reply_after: Duration) -> Program<Request, Text> {
+  Program { start: Request {}, step: request_step(_, _, _, reply_after) }
+}
+
+fn request_step(
+  edit state: Request,
+  event: Event<Text>,
+  edit clock: VirtualClock<Text>,
+  reply_after: Duration,
+) {
+  match event {
+    :start => {
+      clock.set("reply", reply_after)
+      state.timeout = clock.set("timeout", 1s)
+    }
+    :fired("reply", _) => clock.cancel(state.timeout)
+    :fired(_, _) => {
+      // It forgets to cancel the reply.
+      state.has_timed_out = true
+      clock.finish()
+    }
+  }
+}
+
+pub fn at(timer: TimerId, kind: Kind) -> Disturbance { Disturbance { timer, kind } }

@@ -1,9 +1,7 @@
 import awkward { Disturbance, Event, Kind, Limits, Program, TimerId, VirtualClock }
-import ./programs { Diary, alarms, ticker }
+import ./programs { Diary, alarms, at, ticker }
 
 const limits = Limits { run_for: 10s, max_lateness: 2s, max_disturbances: 3 }
-
-fn at(timer: TimerId, kind: Kind) -> Disturbance { Disturbance { timer, kind } }
 
 // Timers 1 and 2 are tied.
 fn diary(plan: [Disturbance]) -> Diary {

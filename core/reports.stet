@@ -1,0 +1,43 @@
+// What a search found.
+
+import ./disturbances { Disturbance }
+import ./ledger { Timer }
+import ./limits { Limits, is_within }
+
+pub type Problem =
+  | check_failed  // The check was false of the final state.
+  | left_running  // Timers were still pending when the program should have been done.
+  | stalled       // Timers kept firing, and time didn't advance.
+  | runaway       // Time advanced, but the run reached max_firings.
+
+pub data Finding<Label: Owned + Copy> {
+  problem: Problem,
+  // The disturbances that cause it, which `replay` takes. It's empty if the problem shows on time.
+  plan: List<Disturbance>,
+  // The timers that were pending when that run ended.
+  pending: List<Timer<Label>>,
+}
+
+pub type Report<Label: Owned + Copy> {
+  pub readonly limits: Limits,
+  pub readonly findings: List<Finding<Label>> = [],
+  // How many plans were tried, counting the empty one, but not those tried to shrink a finding.
+  pub readonly plans_tried: Size = 0,
+}
+  claim every finding in @findings { is_within(@limits, finding.plan) }
+
+pub fn Report.passed(self) -> Bool { @findings.is_empty() }
+
+pub fn Report.has(self, problem: Problem) -> Bool {
+  @findings.any(finding => finding.problem == problem)
+}
+
+internal fn Report.new(limits: Limits) -> Report<Label> { Report { limits } }
+
+internal fn Report.count_plan(edit self) { @plans_tried += 1 }
+
+internal fn Report.add(edit self, take finding: Finding<Label>) {
+  proved require is_within(@limits, finding.plan)
+
+  @findings.push(finding)
+}

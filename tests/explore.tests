@@ -1,0 +1,84 @@
+import awkward { Disturbance, Event, Limits, Problem, Program, Report, VirtualClock }
+import ./programs { alarms, at, request, ticker }
+
+const calm = Limits.calm(10s)
+
+fn found(report: Report<Text>) -> List<(Problem, List<Disturbance>)> {
+  report.findings.map(finding => (finding.problem, finding.plan))
+}
+
+test "a program with room to spare passes" {
+  report =
+    awkward.explore(request(900ms), Limits { run_for: 10s }, state => not state.has_timed_out)
+  expect report.passed() and report.plans_tried > 30
+}
+
+test "calm limits only run it on time" {
+  report = awkward.explore(request(1s), calm, state => not state.has_timed_out)
+  expect report.passed() and report.plans_tried == 1
+}
+
+test "no disturbance is tried if none is allowed in a run" {
+  limits = Limits { run_for: 10s, max_disturbances: 0 }
+  expect awkward.explore(request(1s), limits, state => not state.has_timed_out).plans_tried == 1
+}
+
+test "a late reply loses to its timeout, and is then left running" {
+  limits = Limits { ..calm, max_lateness: 50ms }
+  report = awkward.explore(request(970ms), limits, state => not state.has_timed_out)
+  plan: List<Disturbance> = [at(0, :late(30ms + 1us))]
+  expect found(report) == [(:check_failed, plan), (:left_running, plan)]
+  expect report.findings[1].pending.map(timer => timer.label) == ["reply"]
+}
+
+test "lateness beyond the limit isn't reported" {
+  limits = Limits { ..calm, max_lateness: 30ms }
+  expect awkward.explore(request(970ms), limits, state => not state.has_timed_out).passed()
+}
+
+test "a program that relies on the order of a tie is caught" {
+  limits = Limits { ..calm, swaps_ties: true }
+  program = alarms([("open", 1s), ("log", 1s), ("use", 1s)])
+  report = awkward.explore(program, limits, diary => diary[0].0 != "use")
+  expect found(report) == [(:check_failed, [at(0, :overtaken_by(2))])]
+}
+
+test "a problem that shows on time has no disturbance, and doesn't hide other problems" {
+  limits = Limits { ..calm, swaps_ties: true }
+  report = awkward.explore(request(1s), limits, _ => false)
+  expect found(report) == [(:check_failed, []), (:left_running, [at(0, :overtaken_by(1))])]
+}
+
+test "a timer that outlasts the run is left running, unless the program runs for ever" {
+  expect found(awkward.explore(ticker(1s), calm, _ => true)) == [(:left_running, [])]
+  service = Program { ..ticker(1s), runs_forever: true }
+  expect awkward.explore(service, Limits { run_for: 10s }, ticks => ticks == 10).passed()
+}
+
+test "even a service leaves timers running if it finishes" {
+  service = Program { ..request(2s), runs_forever: true }
+  expect found(awkward.explore(service, calm, _ => true)) == [(:left_running, [])]
+}
+
+test "a loop that shows on time is reported, and ends the search" {
+  limits = Limits { run_for: 10s, max_firings: 20_000 }
+  (period, problem): (Duration, Problem) = each((0s, :stalled), (1us, :runaway))
+  report = awkward.explore(ticker(period), limits, _ => false)
+  expect found(report) == [(problem, [])] and report.plans_tried == 1
+}
+
+// It sleeps a second, and then polls until the calendar agrees that the second has passed.
+fn poll(edit wake_at: Moment, event: Event<Text>, edit clock: VirtualClock<Text>) {
+  if event is :start {
+    wake_at = clock.now() + 1s
+    clock.set("sleep", 1s)
+  } else if clock.now() < wake_at {
+    clock.set("poll", 0s)
+  }
+}
+
+test "a loop that only a jump starts is found" {
+  program = Program { start: Moment.epoch(), step: poll }
+  report = awkward.explore(program, Limits { run_for: 10s }, _ => true)
+  expect found(report) == [(:stalled, [at(0, :jump_back(1us))])]
+}
