@@ -16,7 +16,15 @@ pub type Kind =
   | jump_forward(Duration)
   | jump_back(Duration)
 
-// Returns the same disturbance at another size. A swap has no size, so it doesn't change.
+// A swap has no size.
+pub fn Disturbance.size(self) -> Duration? {
+  match @kind {
+    :late(size) | :suspension(size) | :jump_forward(size) | :jump_back(size) => size
+    :overtaken_by(_) => none
+  }
+}
+
+// Returns the same disturbance at another size. A swap doesn't change.
 internal fn Disturbance.resized(self, size: Duration) -> Disturbance {
   kind: Kind = match @kind {
     :late(_) => :late(size)

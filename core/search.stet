@@ -30,12 +30,63 @@ pub fn explore<State: Owned + Copy, Label: Owned + Copy>(
     report.count_plan()
     for problem in problems(program, run, check) {
       if not known.has(problem) and seen.add((problem, plan.map(one => one.shape()))) {
-        report.add(Finding { problem, plan, pending: run.pending() })
+        smallest = shrink(program, limits, check, problem, plan)
+        pending = play(program, limits, smallest).pending()
+        report.add(Finding { problem, plan: smallest, pending })
       }
     }
   }
 
   report
+}
+
+// Makes each disturbance smaller by bisection, for as long as the plan still causes the problem.
+fn shrink<State: Owned + Copy, Label: Owned + Copy>(
+  program: Program<State, Label>,
+  limits: Limits,
+  check: pure fn(State) -> Bool,
+  problem: Problem,
+  plan: [Disturbance],
+) -> List<Disturbance> {
+  proved require is_within(limits, plan)
+  claim is_within(limits, result)
+
+  var best = copy plan
+  for position, disturbance in plan {
+    invariant is_within(limits, best) and best.size == plan.size
+
+    var enough = disturbance.size() else continue
+    var too_small = 0s
+    while enough - too_small > 1us {
+      invariant is_within(limits, best) and best.size == plan.size
+
+      middle = too_small + (enough - too_small) / 2
+      var smaller = copy best
+      smaller[position] = disturbance.resized(middle)
+      if causes(program, limits, check, problem, smaller) {
+        best = smaller
+        enough = middle
+      } else {
+        too_small = middle
+      }
+    }
+  }
+
+  best
+}
+
+fn causes<State: Owned + Copy, Label: Owned + Copy>(
+  program: Program<State, Label>,
+  limits: Limits,
+  check: pure fn(State) -> Bool,
+  problem: Problem,
+  plan: [Disturbance],
+) -> Bool {
+  claim if result { is_within(limits, plan) }
+
+  if not limits.allows(plan) { return false }
+  run = play(program, limits, plan)
+  run.plan.size == plan.size and problems(program, run, check).has(problem)
 }
 
 fn problems<State: Owned + Copy, Label: Owned + Copy>(

@@ -82,3 +82,34 @@ test "a loop that only a jump starts is found" {
   report = awkward.explore(program, Limits { run_for: 10s }, _ => true)
   expect found(report) == [(:stalled, [at(0, :jump_back(1us))])]
 }
+
+data Stopwatch { started: Moment = Moment.epoch(), measured: Duration = 0s }
+
+// It measures a second of work by the calendar.
+fn measure(edit watch: Stopwatch, event: Event<Text>, edit clock: VirtualClock<Text>) {
+  if event is :start {
+    watch.started = clock.now()
+    clock.set("work", 1s)
+  }
+
+  watch.measured = clock.now() - watch.started
+}
+
+test "each kind of disturbance is shrunk to the microsecond" {
+  program = Program { start: Stopwatch {}, step: measure }
+  limits = Limits { run_for: 10s }
+  report = awkward.explore(program, limits, watch => 700ms < watch.measured < 1_012_345us)
+  expect found(report) == [
+    (:check_failed, [at(0, :late(12_345us))]),
+    (:check_failed, [at(0, :suspension(12_345us))]),
+    (:check_failed, [at(0, :jump_forward(12_345us))]),
+    (:check_failed, [at(0, :jump_back(300ms))]),
+  ]
+}
+
+test "a window of a microsecond is found if it's at another timer's deadline" {
+  limits = Limits { ..calm, max_lateness: 50ms }
+  program = alarms([("a", 1s), ("b", 1_023_456us)])
+  report = awkward.explore(program, limits, diary => diary[0].1 != diary[1].1)
+  expect found(report) == [(:check_failed, [at(0, :late(23_456us))])]
+}
