@@ -39,7 +39,7 @@ pub type Entry = ledger.Entry
 pub type Action = ledger.Action
 
 // Runs the program on time, and then with disturbances that the limits allow. `check` is given the
-// final state of each run.
+// final state of each run. A problem is only reported with the fewest disturbances that cause it.
 pub fn explore<State: Owned + Copy, Label: Owned + Copy>(
   program: Program<State, Label>,
   limits: Limits,

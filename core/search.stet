@@ -13,31 +13,66 @@ pub fn explore<State: Owned + Copy, Label: Owned + Copy>(
 ) -> Report<Label> {
   claim result.limits == limits
 
-  var report = Report<Label>.new(limits), seen = Set<(Problem, List<Disturbance>)>()
+  var report = Report<Label>.new(limits)
   on_time = play(program, limits, [])
   report.count_plan()
-  known = problems(program, on_time, check)
-  for problem in known {
+  for problem in problems(program, on_time, check) {
     report.add(Finding { problem, plan: [], pending: on_time.pending() })
   }
 
-  if on_time.was_cut_off() { return report }
+  var plans: List<List<Disturbance>> = [[]]
+  while not plans.is_empty() {
+    invariant report.limits == limits
 
-  for choice in choices(on_time.ledger, limits) {
-    plan: List<Disturbance> = [choice]
-    if not limits.allows(plan) { continue }
-    run = play(program, limits, plan)
-    report.count_plan()
-    for problem in problems(program, run, check) {
-      if not known.has(problem) and seen.add((problem, plan.map(one => one.shape()))) {
+    plans = try_one_more(program, check, plans, edit report)
+  }
+
+  report
+}
+
+// Tries each of these plans with one more disturbance at its end, and reports the problems that
+// fewer disturbances didn't cause. Returns the new plans that have room for another.
+fn try_one_more<State: Owned + Copy, Label: Owned + Copy>(
+  program: Program<State, Label>,
+  check: pure fn(State) -> Bool,
+  plans: [List<Disturbance>],
+  edit report: Report<Label>,
+) -> List<List<Disturbance>> {
+  claim report.limits == old report.limits
+
+  limits = report.limits
+  known = Set.of(report.findings.map(finding => finding.problem))
+  var reported = Set<(Problem, List<Disturbance>)>(), with_room = List<List<Disturbance>>()
+  for earlier in plans {
+    invariant report.limits == limits
+
+    base = attempt(program, limits, earlier) else panic("a plan that has run can run again")
+
+    // Nothing comes after a loop, and every one of its firings would be tried.
+    if base.was_cut_off() { continue }
+    for choice in choices(base.ledger, limits) {
+      invariant report.limits == limits
+
+      plan = earlier + [choice]
+      run = attempt(program, limits, plan) else continue
+      report.count_plan()
+      for problem in problems(program, run, check) {
+        invariant report.limits == limits
+
+        if known.has(problem) or not reported.add((problem, plan.map(one => one.shape()))) {
+          continue
+        }
+
         smallest = shrink(program, limits, check, problem, plan)
         pending = play(program, limits, smallest).pending()
         report.add(Finding { problem, plan: smallest, pending })
       }
+
+      if plan.size < limits.max_disturbances { with_room.push(plan) }
     }
   }
 
-  report
+  with_room
 }
 
 // Makes each disturbance smaller by bisection, for as long as the plan still causes the problem.
@@ -63,7 +98,8 @@ fn shrink<State: Owned + Copy, Label: Owned + Copy>(
       middle = too_small + (enough - too_small) / 2
       var smaller = copy best
       smaller[position] = disturbance.resized(middle)
-      if causes(program, limits, check, problem, smaller) {
+      if attempt(program, limits, smaller) is some(run)
+          and problems(program, run, check).has(problem) {
         best = smaller
         enough = middle
       } else {
@@ -75,18 +111,17 @@ fn shrink<State: Owned + Copy, Label: Owned + Copy>(
   best
 }
 
-fn causes<State: Owned + Copy, Label: Owned + Copy>(
+// Returns none if the limits don't allow the plan, or if some of it never happens.
+fn attempt<State: Owned + Copy, Label: Owned + Copy>(
   program: Program<State, Label>,
   limits: Limits,
-  check: pure fn(State) -> Bool,
-  problem: Problem,
   plan: [Disturbance],
-) -> Bool {
-  claim if result { is_within(limits, plan) }
+) -> Run<State, Label>? {
+  claim if result is not none { is_within(limits, plan) }
 
-  if not limits.allows(plan) { return false }
+  if not limits.allows(plan) { return none }
   run = play(program, limits, plan)
-  run.plan.size == plan.size and problems(program, run, check).has(problem)
+  if run.plan.size == plan.size { run } else { none }
 }
 
 fn problems<State: Owned + Copy, Label: Owned + Copy>(

@@ -1,5 +1,7 @@
 // Compares the clock with a slow, plain one, on generated programs and disturbances.
-import awkward { Disturbance, Ending, Event, Kind, Limits, Program, Status, VirtualClock }
+import awkward {
+  Disturbance, Ending, Event, Kind, Limits, Problem, Program, Run, Status, VirtualClock,
+}
 
 // With so few values, timers often tie, and disturbances often find their timer.
 type Small = Int where 0 <= it <= 4
@@ -135,4 +137,70 @@ test "the clock agrees with a plain one" (first: [Small; 4], rest: Script, whims
   expect run.state.readings == model.readings
   expect run.ledger.timers.map(timer => timer.status) == model.timers.map(timer => timer.status)
   expect run.ending == ending and run.ledger.elapsed == model.elapsed
+}
+
+// It looks at the order of firings and at both clocks, so any kind of disturbance can break it.
+fn looks_normal(seen: Seen, usual: Seen, slack: Duration) -> Bool {
+  seen.readings.size == usual.readings.size and every i in 0..seen.readings.size {
+    (id, elapsed, now) = seen.readings[i]
+    (usual_id, usual_elapsed, usual_now) = usual.readings[i]
+    id == usual_id and elapsed - usual_elapsed <= slack and (now - usual_now).abs() <= slack
+  }
+}
+
+fn shows(run: Run<Seen, Int>, problem: Problem, usual: Seen, slack: Duration) -> Bool {
+  match problem {
+    :stalled => run.ending == :stalled
+    :runaway => run.ending == :out_of_firings
+    :left_running => run.ledger.timers.any(timer => timer.status == :pending)
+    :check_failed => not looks_normal(run.state, usual, slack)
+  }
+}
+
+fn smaller(kind: Kind) -> Kind? {
+  match kind {
+    :late(size) if size > 1us => :late(size - 1us)
+    :suspension(size) if size > 1us => :suspension(size - 1us)
+    :jump_forward(size) if size > 1us => :jump_forward(size - 1us)
+    :jump_back(size) if size > 1us => :jump_back(size - 1us)
+    else => none
+  }
+}
+
+test "each finding replays, and doesn't if its last disturbance is a microsecond smaller" (
+  first: [Small; 2],
+  rest: [Request; 3],
+  room: Small,
+  is_paired: Bool,
+) {
+  set_time_limit(120s)
+  script: Script = [first.map(seconds => Request.set(seconds))] + rest.map(one => [one].list())
+  program = Program { start: Seen {}, step: follow(_, _, _, script) }
+  allowed = Limits {
+    run_for: 6s,
+    max_lateness: 1500ms,
+    max_suspension: 2s,
+    max_jump_forward: 2s,
+    max_jump_back: 3s,
+    max_disturbances: if is_paired { 2 } else { 1 },
+    max_immediate_firings: 2,
+  }
+
+  usual = awkward.run(program, allowed).state
+  slack = 900ms * room
+  for finding in awkward.explore(
+    program,
+    allowed,
+    seen => looks_normal(seen, usual, slack),
+  ).findings {
+    run = awkward.replay(program, allowed, finding.plan)
+    expect shows(run, finding.problem, usual, slack) and run.pending() == finding.pending
+
+    var plan = copy finding.plan
+    last = plan.pop() else continue
+    plan.push(Disturbance { timer: last.timer, kind: smaller(last.kind) else continue })
+    milder = awkward.replay(program, allowed, plan)
+    expect milder.ending == :stalled and finding.problem != :stalled
+      or not shows(milder, finding.problem, usual, slack)
+  }
 }
