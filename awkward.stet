@@ -39,7 +39,7 @@ pub type Entry = ledger.Entry
 pub type Action = ledger.Action
 
 // Runs the program on time, and then with disturbances that the limits allow. `check` is given the
-// final state of each run. A problem is only reported with the fewest disturbances that cause it.
+// final state of each run. Once a problem is found, plans with more disturbances don't report it.
 pub fn explore<State: Owned + Copy, Label: Owned + Copy>(
   program: Program<State, Label>,
   limits: Limits,

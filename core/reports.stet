@@ -3,6 +3,8 @@
 import ./disturbances { Disturbance }
 import ./ledger { Timer }
 import ./limits { Limits, is_within }
+import ./runs { Run }
+import ./wording
 
 pub type Problem =
   | check_failed  // The check was false of the final state.
@@ -14,9 +16,25 @@ pub data Finding<Label: Owned + Copy> {
   problem: Problem,
   // The disturbances that cause it, which `replay` takes. It's empty if the problem shows on time.
   plan: List<Disturbance>,
+  // The timers that the plan names.
+  disturbed: List<Timer<Label>>,
   // The timers that were pending when that run ended.
   pending: List<Timer<Label>>,
 }
+
+internal fn Finding.of<State: Owned + Copy, Label: Owned + Copy>(
+  problem: Problem,
+  run: Run<State, Label>,
+) -> Finding<Label> {
+  disturbed = run.ledger.timers.filter(timer => run.plan.any(one => {
+    one.timer == timer.id or one.kind == :overtaken_by(timer.id)
+  }))
+
+  Finding { problem, plan: run.plan, disturbed, pending: run.pending() }
+}
+
+// One sentence that gives the cause and its effect.
+pub fn Finding.describe<Label: Owned + Copy + Shown>(self) -> Text { wording.describe(self) }
 
 pub type Report<Label: Owned + Copy> {
   pub readonly limits: Limits,
@@ -31,6 +49,10 @@ pub fn Report.passed(self) -> Bool { @findings.is_empty() }
 pub fn Report.has(self, problem: Problem) -> Bool {
   @findings.any(finding => finding.problem == problem)
 }
+
+// A few lines on the smallest finding of each sort, or else exactly "no problems". So a test that
+// expects those words shows the findings when it fails.
+pub fn Report.summary<Label: Owned + Copy + Shown>(self) -> Text { wording.summary(self) }
 
 internal fn Report.new(limits: Limits) -> Report<Label> { Report { limits } }
 

@@ -4,6 +4,7 @@ import ./clock { Ending, Event, VirtualClock }
 import ./disturbances { Disturbance }
 import ./ledger { Ledger, Timer }
 import ./limits { Limits, is_within }
+import ./wording
 
 // The code under test. A stored function can't use ports, so every run of it can be repeated.
 pub data Program<State: Owned + Copy, Label: Owned + Copy> {
@@ -37,6 +38,11 @@ pub fn Run.pending(self) -> List<Timer<Label>> {
   @ledger.timers.filter(timer => timer.status is :pending)
 }
 
+// A line for each thing that happened, with the elapsed time.
+pub fn Run.timeline<State: Owned + Copy, Label: Owned + Copy + Shown>(self) -> Text {
+  wording.timeline(self)
+}
+
 internal fn Run.was_cut_off(self) -> Bool { @ending is :stalled | :out_of_firings }
 
 // If a disturbance never gets its chance, the run goes on without it and those after it.
@@ -46,6 +52,7 @@ pub fn play<State: Owned + Copy, Label: Owned + Copy>(
   plan: [Disturbance],
 ) -> Run<State, Label> {
   proved require is_within(limits, plan)
+  claim is_within(limits, result.plan)
 
   var state = copy program.start, clock = VirtualClock<Label>.new(limits, plan)
   program.step(edit state, :start, edit clock)

@@ -16,9 +16,7 @@ pub fn explore<State: Owned + Copy, Label: Owned + Copy>(
   var report = Report<Label>.new(limits)
   on_time = play(program, limits, [])
   report.count_plan()
-  for problem in problems(program, on_time, check) {
-    report.add(Finding { problem, plan: [], pending: on_time.pending() })
-  }
+  for problem in problems(program, on_time, check) { report.add(Finding.of(problem, on_time)) }
 
   var plans: List<List<Disturbance>> = [[]]
   while not plans.is_empty() {
@@ -64,8 +62,7 @@ fn try_one_more<State: Owned + Copy, Label: Owned + Copy>(
         }
 
         smallest = shrink(program, limits, check, problem, plan)
-        pending = play(program, limits, smallest).pending()
-        report.add(Finding { problem, plan: smallest, pending })
+        report.add(Finding.of(problem, play(program, limits, smallest)))
       }
 
       if plan.size < limits.max_disturbances { with_room.push(plan) }
