@@ -55,6 +55,8 @@ pub fn run<State: Owned + Copy, Label: Owned + Copy>(
   program: Program<State, Label>,
   limits: Limits,
 ) -> Run<State, Label> {
+  claim result.ledger.is_on_time()
+
   runs.play(program, limits, [])
 }
 

@@ -35,7 +35,6 @@ pub unique type VirtualClock<Label: Owned + Copy> {
   // The sum of the calendar's jumps.
   calendar_shift: Duration = 0s,
   is_finished: Bool = false,
-  firings: Size = 0,
   // How many timers have been both set and fired at the current instant.
   immediate_firings: Size = 0,
 }
@@ -87,7 +86,9 @@ internal fn VirtualClock.new(limits: Limits, plan: [Disturbance]) -> VirtualCloc
 internal type Turn = fired(TimerId) | ended(Ending)
 
 // Lets time pass until the next timer is due and fires it, or says why the run is over.
-internal fn VirtualClock.advance(edit self) -> Turn {
+internal fn VirtualClock.advance(edit self, may_fire: Bool) -> Turn {
+  claim terminates
+  claim if not may_fire { result is :ended(_) }
   claim if result is :fired(id) {
     (old self).ledger.is_pending(id) and @ledger.timers[id].status == :fired(@elapsed())
   }
@@ -98,6 +99,8 @@ internal fn VirtualClock.advance(edit self) -> Turn {
 
   if @is_finished { return :ended(:finished) }
   loop {
+    decreases @plan.size - @applied
+
     slot = @soonest() else return :ended(:idle)
     if slot.due > @horizon {
       @wait_until(@horizon)
@@ -105,6 +108,7 @@ internal fn VirtualClock.advance(edit self) -> Turn {
     }
 
     @wait_until(slot.due)
+    if not may_fire { return :ended(:out_of_firings) }
     disturbance = @disturbance_for(slot.id) else return @fire(slot.id)
     @applied += 1
     @ledger.note(disturbance)
@@ -173,8 +177,6 @@ fn VirtualClock.fire(edit self, id: TimerId) -> Turn {
     @immediate_firings += 1
   }
 
-  if @firings >= @limits.max_firings { return :ended(:out_of_firings) }
-  @firings += 1
   @ledger.fire(id)
   :fired(id)
 }

@@ -53,12 +53,19 @@ pub fn play<State: Owned + Copy, Label: Owned + Copy>(
 ) -> Run<State, Label> {
   proved require is_within(limits, plan)
   claim is_within(limits, result.plan)
+  claim terminates
 
   var state = copy program.start, clock = VirtualClock<Label>.new(limits, plan)
   program.step(edit state, :start, edit clock)
+  var firings_left = limits.max_firings
   loop {
-    match clock.advance() {
-      :fired(id) => program.step(edit state, :fired(clock.ledger.timers[id].label, id), edit clock)
+    decreases firings_left
+
+    match clock.advance(may_fire: firings_left > 0) {
+      :fired(id) => {
+        firings_left -= 1
+        program.step(edit state, :fired(clock.ledger.timers[id].label, id), edit clock)
+      }
       :ended(ending) => {
         return Run { state, ending, ledger: clock.ledger, plan: plan[..clock.applied] }
       }

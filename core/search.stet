@@ -19,9 +19,10 @@ pub fn explore<State: Owned + Copy, Label: Owned + Copy>(
   for problem in problems(program, on_time, check) { report.add(Finding.of(problem, on_time)) }
 
   var plans: List<List<Disturbance>> = [[]]
-  while not plans.is_empty() {
+  for _ in 0..limits.max_disturbances {
     invariant report.limits == limits
 
+    if plans.is_empty() { break }
     plans = try_one_more(program, check, plans, edit report)
   }
 
