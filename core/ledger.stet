@@ -46,14 +46,14 @@ pub type Ledger<Label: Owned + Copy> {
   // No timer is forgotten, and one that has fired or been canceled stays that way.
   claim every method { only_settles(old @timers, @timers) }
 
-pub fn Ledger.new() -> Ledger<Label> {
+internal fn Ledger.new() -> Ledger<Label> {
   claim result.elapsed == 0s and result.timers.is_empty() and result.history.is_empty()
 
   Ledger { elapsed: 0s, timers: [], history: [] }
 }
 
 // Adds a pending timer. A negative delay means that it's due at once, as it does on a real clock.
-pub fn Ledger.set(edit self, take label: Label, delay: Duration) -> TimerId {
+internal fn Ledger.set(edit self, take label: Label, delay: Duration) -> TimerId {
   claim result == old @timers.size and @timers.size == result + 1
   claim @timers[result].status == :pending and identical(@timers[result].label, old label)
   claim @timers[result].deadline == @elapsed + max(delay, 0s)
@@ -68,7 +68,7 @@ pub fn Ledger.set(edit self, take label: Label, delay: Duration) -> TimerId {
 }
 
 // Returns false, and changes nothing, if the timer has already fired or been canceled.
-pub fn Ledger.cancel(edit self, id: TimerId) -> Bool {
+internal fn Ledger.cancel(edit self, id: TimerId) -> Bool {
   require id < @timers.size
   claim result == (old self).is_pending(id)
   claim if result { @timers[id].status == :canceled(@elapsed) } else { identical(self, old self) }
@@ -80,7 +80,7 @@ pub fn Ledger.cancel(edit self, id: TimerId) -> Bool {
   true
 }
 
-pub fn Ledger.fire(edit self, id: TimerId) {
+internal fn Ledger.fire(edit self, id: TimerId) {
   proved require @is_pending(id) and @timers[id].due <= @elapsed
   claim @timers[id].status == :fired(@elapsed)
   claim changes_only(id, old @timers, @timers) and @elapsed == old @elapsed
@@ -90,7 +90,7 @@ pub fn Ledger.fire(edit self, id: TimerId) {
 }
 
 // Makes a timer that's ready to fire wait for a further delay.
-pub fn Ledger.hold_back(edit self, id: TimerId, delay: Duration) {
+internal fn Ledger.hold_back(edit self, id: TimerId, delay: Duration) {
   proved require @is_pending(id) and @timers[id].due <= @elapsed and delay >= 0s
   claim @is_pending(id) and @timers[id].due == @elapsed + delay
   claim changes_only(id, old @timers, @timers) and @elapsed == old @elapsed
@@ -98,14 +98,14 @@ pub fn Ledger.hold_back(edit self, id: TimerId, delay: Duration) {
   @timers[id].due = @elapsed + delay
 }
 
-pub fn Ledger.note(edit self, disturbance: Disturbance) {
+internal fn Ledger.note(edit self, disturbance: Disturbance) {
   claim identical(@timers, old @timers) and @elapsed == old @elapsed
 
   @history.push(Entry { at: @elapsed, action: :disturbed(disturbance) })
 }
 
 // Lets time pass, unless that time has already come.
-pub fn Ledger.wait_until(edit self, time: Duration) {
+internal fn Ledger.wait_until(edit self, time: Duration) {
   claim @elapsed == max(old @elapsed, time) and identical(@timers, old @timers)
 
   @elapsed = max(@elapsed, time)

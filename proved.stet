@@ -1,0 +1,42 @@
+// This file is only here for its proofs. Generic code is proved for the programs that it's given,
+// so this gives it one that can ask anything of the clock, in any order, and end with any verdict.
+import ./awkward { Disturbance, Event, Limits, Program, Report, Run, TimerId, VirtualClock }
+import ./core/limits { is_within }
+
+pub type Request = set(Text, Duration) | cancel(TimerId) | finish
+
+// Each step takes one list of requests from the script.
+pub data Puppet { script: List<List<Request>>, passes: List<Bool> }
+
+fn obey(edit puppet: Puppet, _event: Event<Text>, edit clock: VirtualClock<Text>) {
+  for request in puppet.script.pop() else return {
+    match request {
+      :set(label, delay) => clock.set(label, delay)
+      :cancel(id) => clock.cancel(id)
+      :finish => clock.finish()
+    }
+  }
+}
+
+pub fn run_any(start: Puppet, limits: Limits) -> Run<Puppet, Text> {
+  claim terminates
+  claim every timer in result.ledger.timers {
+    if timer.status is :fired(at) { at == timer.deadline }
+  }
+
+  awkward.run(Program { start, step: obey }, limits)
+}
+
+pub fn replay_any(start: Puppet, limits: Limits, plan: [Disturbance]) -> Run<Puppet, Text> {
+  claim terminates
+  claim if succeeds { result.plan == plan and is_within(limits, plan) }
+
+  awkward.replay(Program { start, step: obey }, limits, plan)
+}
+
+pub fn explore_any(start: Puppet, limits: Limits, runs_forever: Bool) -> Report<Text> {
+  claim every finding in result.findings { is_within(limits, finding.plan) }
+
+  program = Program { start, step: obey, runs_forever }
+  awkward.explore(program, limits, puppet => puppet.passes.get(puppet.script.size) == true)
+}
