@@ -1,4 +1,6 @@
 import awkward { Event, Limits, Program, TimerId, VirtualClock }
+import sim
+import tasks
 import ./programs { alarms, ticker }
 
 const a_minute = Limits { run_for: 1m }
@@ -87,4 +89,29 @@ test "immediate firings are counted afresh at each instant" {
 test "a loop that barely lets time advance is cut off" {
   run = awkward.run(ticker(1us), Limits { run_for: 1m, max_firings: 500 })
   expect run.ending == :out_of_firings and run.state == 500
+}
+
+fn cancel_a_stranger(edit _state: Int, _event: Event<Text>, edit clock: VirtualClock<Text>) {
+  clock.cancel(7)
+}
+
+test "canceling a timer that was never set is the program's bug" {
+  sim.allow_panics(1)
+  program = Program { start: 0, step: cancel_a_stranger }
+  expect tasks.isolated(() => awkward.run(program, a_minute).state) fails tasks.StopReport { .. }
+}
+
+test "a run can last for millennia, but not past the calendar's end" {
+  year = 24h * 365
+  run = awkward.run(ticker(year * 1000), Limits { run_for: year * 17_000 })
+  expect run.state == 17 and run.ledger.elapsed == year * 17_000
+
+  sim.allow_panics(1)
+  expect tasks.isolated(() => Limits.calm(year * 18_000)) fails tasks.StopReport { .. }
+}
+
+test "a run reaches the default limit of a million firings" {
+  set_time_limit(120s)
+  run = awkward.run(ticker(1us), a_minute)
+  expect run.ending == :out_of_firings and run.state == 1_000_000
 }
