@@ -13,3 +13,15 @@
 5. A reported disturbance stays within my limits.
 6. When I replay a reported disturbance, I get the problem that was reported.
 7. A run always ends, even if my timers never let time advance.
+
+## Other rules
+- Time is counted in microseconds, and stands still during a step.
+- A negative delay counts as zero. Timers with the same deadline fire in the order in which they were set, unless they're swapped.
+- A timer that's due exactly at the end of `run_for` still fires.
+- Lateness and suspensions lengthen a run, so a repeating timer may fire more often than it does on time.
+- Once a problem is found, plans with more disturbances don't report it. So a check that fails on time is reported just once, and the search goes on for the other problems.
+- A run that's stalled or a runaway isn't checked or disturbed further. If that happens on time, there's no search.
+- Plans that cause the same problem and differ only in their sizes are reported once. A summary shows the smallest finding for each problem and sequence of kinds, and counts the rest.
+- A jump in the calendar lasts for the rest of the run.
+- Canceling an id that the run never gave out panics, and so does making limits that could take the calendar more than 18,000 years from 1970.
+- A panic in the user's step or check isn't caught, and ends the search.

@@ -1,3 +1,81 @@
 # awkward
+Code with timeouts often passes on a perfect fake clock and fails on a real one. This Stet package runs your timer-driven code on a virtual clock: on time first, and then with late timers, swapped ties, suspensions and jumps in the calendar. It reports which small disturbances break your check, leave timers running, or start a loop that never lets time advance.
 
-A virtual clock that runs timer-driven code under late firings, reordered ties, suspensions and jumps in the calendar clock. It's a package for Stet programs to use in their tests.
+Add it with `stet add PATH/TO/THIS/FOLDER testing/awkward`. It uses no ports, so it needs no grants.
+
+## An example
+Write your logic as a step function. It gets `:start`, and then an event for each timer that fires. Things from outside, such as a reply, are timers too.
+
+```stet
+import testing/awkward { Event, Limits, Program, TimerId, VirtualClock }
+
+type Alarm = reply | timeout
+data Call { timeout: TimerId = 0, has_reply: Bool = false }
+
+fn step(edit call: Call, event: Event<Alarm>, edit clock: VirtualClock<Alarm>) {
+  match event {
+    :start => {
+      clock.set(:reply, after: 970ms)
+      call.timeout = clock.set(:timeout, after: 1s)
+    }
+    :fired(:reply, _) => call.has_reply = clock.cancel(call.timeout)
+    :fired(:timeout, _) => {}
+  }
+}
+
+test "the reply beats the timeout" {
+  program = Program { start: Call {}, step }
+  report = awkward.explore(program, Limits { run_for: 10s }, call => call.has_reply)
+  expect report.summary() == "no problems"
+}
+```
+That test fails, and shows why:
+```
+1 finding from 44 plans:
+- If reply (#0, deadline 970ms) is 30.001ms late, the check fails.
+  To replay it: [Disturbance { timer: 0, kind: :late(30.001ms) }]
+```
+A *plan* is the list of disturbances in one run. demo/main.stet is a whole program, which also prints a run's timeline.
+
+## The calls
+| Call | What it does |
+|-|-|
+| `explore(program, limits, check)` | Searches, and calls `check` on each run's final state. Its report has `passed()`, `summary()`, `has(problem)` and `findings`, each with a `problem`, a `plan` and the timers left `pending`. |
+| `replay(program, limits, plan)` | Runs one plan. It fails if the limits don't allow the plan, or some of it never happens. |
+| `run(program, limits)` | Runs once, on time. Like `replay`, it returns a run with its `state`, `ending`, `pending()`, `timeline()` and `ledger.timers`. |
+| `clock.set(label, after)` | Sets a timer that fires once, and returns its id. |
+| `clock.cancel(id)` | Cancels a timer, or returns false if it's no longer pending. |
+| `clock.elapsed()`, `clock.now()` | Read elapsed time, which timers follow, and the calendar, which can jump. |
+| `clock.finish()` | Says that the program is done, and ends the run. |
+
+A timer that's pending when a run ends is reported as left running. For a service, say `runs_forever: true` in the `Program`, and that only counts after `finish`. To check a rule at every step, have the step record any breach in its state.
+
+## Limits
+| Field | Default | What it limits |
+|-|-|-|
+| `run_for` | required | A run's elapsed time, not counting lateness and suspensions |
+| `max_lateness` | 50ms | How long one timer is held back, while the others go on |
+| `swaps_ties` | true | Whether a timer may go before another that's due at the same time |
+| `max_suspension` | 1m | How long nothing fires, while both clocks go on |
+| `max_jump_forward`, `max_jump_back` | 1h | How far the calendar moves in one jump. A sleep that stops elapsed time is a jump forward |
+| `max_disturbances` | 1 | How many of those one run may have |
+| `max_immediate_firings` | 10,000 | How many timers may be set and fired at one instant, before the run is `:stalled` |
+| `max_firings` | 1,000,000 | How many timers may fire in a run, before it's a `:runaway` |
+
+`starts_at` sets the calendar, which otherwise starts at 2000-01-01. To turn on just some kinds, write `Limits { ..Limits.calm(10s), max_lateness: 5ms }`.
+
+## What the search covers
+It disturbs every firing, but **it samples the sizes, so "no problems" isn't a proof.** It tries each limit, the powers of ten below it, the delays that reach or just pass another timer's deadline, and the jump back to the step before. It then shrinks what fails by bisection, to the microsecond. A failure that needs some other narrow range of sizes can be missed.
+
+Each plan is a whole run, and there are about 40 plans for each firing, or more when many timers are pending. With a trivial step, 1,000 firings took under a second, 5,000 took 22 s, and 500 timers that were all pending at once took 5 s. Each extra disturbance multiplies the cost: with two, 30 firings take about as long as 1,000 do with one.
+
+## What's proved
+These are proved for a step function that makes any calls to the clock in any order (proved.stet):
+- No timer fires before its deadline, and in an undisturbed run each one that fires does so exactly at its deadline.
+- Only a pending timer fires, so none fires twice or after it's canceled.
+- Elapsed time never goes backward.
+- Every timer that was set stays in the ledger as fired, canceled or pending, and a run only ends as idle when none is pending.
+- Every reported plan is within your limits, and has no disturbance twice on one timer. The search checks each plan before it runs it, and that check is proved to match the limits.
+- A run ends, as long as each of your steps does.
+
+The rest is only tested. A plain model of the clock checks that each disturbance has the effect that it describes, and that your step gets the right events and times. Generated programs check that a finding replays, and doesn't when its last disturbance is a microsecond smaller. Examples check what the search finds, how it tells a loop from a busy instant, and the report's words.
