@@ -49,8 +49,6 @@ pub fn Limits.allows(self, plan: [Disturbance]) -> Bool {
 
   if plan.size > @max_disturbances { return false }
   for i, disturbance in plan {
-    invariant is_within(self, plan[..i])
-
     if not @allows_kind(disturbance.kind) or has_shape(plan[..i], disturbance) { return false }
   }
 

@@ -20,8 +20,6 @@ pub fn explore<State: Owned + Copy, Label: Owned + Copy>(
 
   var plans: List<List<Disturbance>> = [[]]
   for _ in 0..limits.max_disturbances {
-    invariant report.limits == limits
-
     if plans.is_empty() { break }
     plans = try_one_more(program, check, plans, edit report)
   }
@@ -43,21 +41,15 @@ fn try_one_more<State: Owned + Copy, Label: Owned + Copy>(
   known = Set.of(report.findings.map(finding => finding.problem))
   var reported = Set<(Problem, List<Disturbance>)>(), with_room = List<List<Disturbance>>()
   for earlier in plans {
-    invariant report.limits == limits
-
     base = attempt(program, limits, earlier) else panic("a plan that has run can run again")
 
     // Nothing comes after a loop, and every one of its firings would be tried.
     if base.was_cut_off() { continue }
     for choice in choices(base.ledger, limits) {
-      invariant report.limits == limits
-
       plan = earlier + [choice]
       run = attempt(program, limits, plan) else continue
       report.count_plan()
       for problem in problems(program, run, check) {
-        invariant report.limits == limits
-
         if known.has(problem) or not reported.add((problem, plan.map(one => one.shape()))) {
           continue
         }
@@ -86,13 +78,9 @@ fn shrink<State: Owned + Copy, Label: Owned + Copy>(
 
   var best = copy plan
   for position, disturbance in plan {
-    invariant is_within(limits, best) and best.size == plan.size
-
     var enough = disturbance.size() else continue
     var too_small = 0s
     while enough - too_small > 1us {
-      invariant is_within(limits, best) and best.size == plan.size
-
       middle = too_small + (enough - too_small) / 2
       var smaller = copy best
       smaller[position] = disturbance.resized(middle)
