@@ -11,14 +11,13 @@ import ./core/reports
 import ./core/runs
 import ./core/search
 
-pub type Span = limits.Span
-
 // What you write.
 pub type Program<State, Label> = runs.Program<State, Label>
 pub type Event<Label> = clock.Event<Label>
 pub type VirtualClock<Label> = clock.VirtualClock<Label>
 pub type TimerId = ledger.TimerId
 pub type Limits = limits.Limits
+pub type Span = limits.Span
 
 // What can happen to a run.
 pub type Disturbance = disturbances.Disturbance
