@@ -25,6 +25,45 @@ test "a problem that one disturbance causes isn't reported again with two" {
   expect plans(report) == [[at(0, :late(30ms + 1us))]]
 }
 
+const lateness_twice = Limits { ..Limits.calm(10s), max_lateness: 50ms, max_disturbances: 2 }
+
+test "failing pairs that begin or end alike are all reported" {
+  program = alarms([("a", 1s), ("b", 2s), ("c", 3s)])
+  report =
+    awkward.explore(program, lateness_twice, diary => diary.count(line => line.1 % 1s > 0s) < 2)
+  expect plans(report) == [
+    [at(0, :late(1us)), at(1, :late(1us))],
+    [at(0, :late(1us)), at(2, :late(1us))],
+    [at(1, :late(1us)), at(2, :late(1us))],
+  ]
+}
+
+test "each disturbance in a plan is shrunk" {
+  program = alarms([("a", 1s), ("b", 2s)])
+  report = awkward.explore(program, lateness_twice, diary => {
+    diary[0].1 < 1s + 12_345us or diary[1].1 < 2s + 23_456us
+  })
+
+  expect plans(report) == [[at(0, :late(12_345us)), at(1, :late(23_456us))]]
+}
+
+test "a disturbance that follows a swap is shrunk" {
+  program = alarms([("a", 1s), ("b", 1s), ("c", 2s)])
+  limits = Limits { ..lateness_twice, swaps_ties: true }
+  report = awkward.explore(program, limits, diary => {
+    diary[0] != ("b", 1s) or diary[1] != ("a", 1s) or diary[2].1 < 2s + 12_345us
+  })
+
+  expect plans(report) == [[at(0, :overtaken_by(1)), at(2, :late(12_345us))]]
+}
+
+test "a problem that takes five disturbances is found" {
+  limits = Limits { ..Limits.calm(10s), max_lateness: 1us, max_disturbances: 5 }
+  program = alarms(List.filled_by(5, n => ("{n}", 1s * n)))
+  report = awkward.explore(program, limits, diary => diary.any(line => line.1 % 1s == 0s))
+  expect plans(report) == [List.filled_by(5, timer => at(timer, :late(1us)))]
+}
+
 test "three swaps reach every order of four tied timers" {
   order = each(0..4 * 4 * 4 * 4)
   wanted = [order % 4, order / 4 % 4, order / 16 % 4, order / 64].map(n => "{n}")

@@ -55,6 +55,18 @@ test "a timer that outlasts the run is left running, unless the program runs for
   expect awkward.explore(service, Limits { run_for: 10s }, ticks => ticks == 10).passed()
 }
 
+test "a service is checked when its time runs out" {
+  service = Program { ..ticker(1s), runs_forever: true }
+  expect found(awkward.explore(service, calm, ticks => ticks == 9)) == [(:check_failed, [])]
+}
+
+test "a disturbed service is checked too" {
+  service = Program { ..alarms([("a", 1s), ("later", 1h)]), runs_forever: true }
+  limits = Limits { ..calm, max_lateness: 5ms }
+  report = awkward.explore(service, limits, diary => diary[0].1 < 1002ms)
+  expect found(report) == [(:check_failed, [at(0, :late(2ms))])]
+}
+
 test "even a service leaves timers running if it finishes" {
   service = Program { ..request(2s), runs_forever: true }
   expect found(awkward.explore(service, calm, _ => true)) == [(:left_running, [])]
@@ -83,6 +95,36 @@ test "a loop that only a jump starts is found" {
   expect found(report) == [(:stalled, [at(0, :jump_back(1us))])]
 }
 
+// If its first timer is late, it ticks for ever.
+fn tick_if_late(
+  edit _state: Int,
+  event: Event<Text>,
+  edit clock: VirtualClock<Text>,
+  period: Duration,
+) {
+  match event {
+    :start => clock.set("first", 1s)
+    :fired("first", _) if clock.elapsed() == 1s => {}
+    :fired(_, _) => clock.set("tick", period)
+  }
+}
+
+test "a disturbed run that was cut off isn't disturbed further" {
+  (period, problem): (Duration, Problem) = each((0s, :stalled), (1ms, :runaway))
+  program = Program { start: 0, step: tick_if_late(_, _, _, period) }
+  limits = Limits {
+    ..calm,
+    max_lateness: 1us,
+    max_disturbances: 2,
+    max_immediate_firings: 5,
+    max_firings: 9,
+  }
+
+  report = awkward.explore(program, limits, _ => false)
+  expect found(report) == [(:check_failed, []), (problem, [at(0, :late(1us))])]
+  expect report.plans_tried == 2
+}
+
 data Stopwatch { started: Moment = Moment.epoch(), measured: Duration = 0s }
 
 // It measures a second of work by the calendar.
@@ -105,6 +147,22 @@ test "each kind of disturbance is shrunk to the microsecond" {
     (:check_failed, [at(0, :jump_forward(12_345us))]),
     (:check_failed, [at(0, :jump_back(300ms))]),
   ]
+}
+
+test "every firing of a long run is disturbed, and each finding is kept" {
+  set_time_limit(120s)
+  program = alarms(List.filled_by(300, n => ("tick", 10ms * n)))
+  limits = Limits { ..calm, max_lateness: 1us }
+  report = awkward.explore(program, limits, diary => diary.all(line => line.1 % 10ms == 0s))
+  expect found(report)
+    == List.filled_by(300, timer => (Problem.check_failed, [at(timer, :late(1us))].list()))
+}
+
+test "each timer in a large tie gets to go first" {
+  program = alarms(List.filled_by(30, n => ("{n}", 1s)))
+  report = awkward.explore(program, Limits { ..calm, swaps_ties: true }, diary => diary[0].0 == "0")
+  expect report.findings.map(finding => finding.plan).sorted_by(plan => "{plan}")
+    == List.filled_by(29, n => [at(0, :overtaken_by(n + 1))].list()).sorted_by(plan => "{plan}")
 }
 
 test "a window of a microsecond is found if it's at another timer's deadline" {
