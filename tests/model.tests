@@ -1,35 +1,8 @@
 // Compares the clock with a slow, plain one, on generated programs and disturbances.
-import awkward {
-  Disturbance, Ending, Event, Kind, Limits, Problem, Program, Run, Status, VirtualClock,
-}
-
-// With so few values, timers often tie, and disturbances often find their timer.
-type Small = Int where 0 <= it <= 4
-type Request = set(Small) | set_in_past | cancel(Small) | finish
-
-// The first list is for the start, and each of the others is for one firing.
-type Script = List<List<Request>>
-
-// What the program has seen. A reading is a timer's id, the elapsed time and the calendar.
-data Seen { timers_set: Size = 0, readings: List<(Int, Duration, Moment)> = [] }
+import awkward { Disturbance, Ending, Kind, Limits, Problem, Run, Status }
+import ./scripts { Request, Script, Seen, Small, scripted }
 
 const limits = Limits { run_for: 6s, max_lateness: 5s, max_disturbances: 1000 }
-
-fn follow(edit seen: Seen, event: Event<Int>, edit clock: VirtualClock<Int>, script: Script) {
-  if event is :fired(label, id) {
-    if label != id { panic("a timer fired with another's label") }
-    seen.readings.push((id, clock.elapsed(), clock.now()))
-  }
-
-  for request in script.get(seen.readings.size) else return {
-    match request {
-      :set(seconds) => seen.timers_set = clock.set(seen.timers_set, 1s * seconds) + 1
-      :set_in_past => seen.timers_set = clock.set(seen.timers_set, -1s) + 1
-      :cancel(id) => if id < seen.timers_set { clock.cancel(id) }
-      :finish => clock.finish()
-    }
-  }
-}
 
 data ModelTimer { id: Size, due: Duration, status: Status = :pending }
 
@@ -132,7 +105,7 @@ test "the clock agrees with a plain one" (first: [Small; 4], rest: Script, whims
   var model = Model {}
   ending = model.run(script, whims)
 
-  program = Program { start: Seen {}, step: follow(_, _, _, script) }
+  program = scripted(script, unit: 1s)
   run = awkward.replay(program, limits, model.plan)
   expect run.state.readings == model.readings
   expect run.ledger.timers.map(timer => timer.status) == model.timers.map(timer => timer.status)
@@ -175,7 +148,7 @@ test "each finding replays, and doesn't if its last disturbance is a microsecond
 ) {
   set_time_limit(120s)
   script: Script = [first.map(seconds => Request.set(seconds))] + rest.map(one => [one].list())
-  program = Program { start: Seen {}, step: follow(_, _, _, script) }
+  program = scripted(script, unit: 1s)
   allowed = Limits {
     run_for: 6s,
     max_lateness: 1500ms,

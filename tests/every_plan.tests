@@ -1,0 +1,112 @@
+// Compares the search with one that replays every plan there is. No limit here is over two
+// microseconds, so the real search has no size to skip, and the two have to agree exactly.
+import awkward { Disturbance, Kind, Limits, Problem, Program, Run }
+import ./scripts { Request, Script, Seen, Small, scripted }
+
+type Plan = List<Disturbance>
+
+// A verdict that any change in the order of firings, or in either clock, might flip.
+fn is_lucky(seen: Seen, odds: Int) -> Bool {
+  var mixed = 1
+  for (id, elapsed, now) in seen.readings {
+    mixed = (mixed * 31 + id * 17 + elapsed.micros() * 5 + now.micros()).floor_mod(1009)
+  }
+
+  mixed % odds != 0
+}
+
+fn problems_of(run: Run<Seen, Int>, runs_forever: Bool, odds: Int) -> List<Problem> {
+  if run.ending == :stalled { return [:stalled] }
+  if run.ending == :out_of_firings { return [:runaway] }
+
+  var found = List<Problem>()
+  if not is_lucky(run.state, odds) { found.push(:check_failed) }
+  is_excused = runs_forever and run.ending != :finished
+  if run.ledger.timers.any(timer => timer.status == :pending) and not is_excused {
+    found.push(:left_running)
+  }
+
+  found
+}
+
+// Whether or not they can happen, or the limits allow them.
+fn every_disturbance(timer_count: Size) -> List<Disturbance> {
+  var kinds = List.filled_by(timer_count, other => Kind.overtaken_by(other))
+  for size in [1us, 2us] {
+    kinds.extend([:late(size), :suspension(size), :jump_forward(size), :jump_back(size)])
+  }
+
+  var all = List<Disturbance>()
+  for timer in 0..timer_count {
+    for kind in kinds { all.push(Disturbance { timer, kind }) }
+  }
+
+  all
+}
+
+data Outcome { failures: List<(Problem, Plan)> = [], plans_tried: Size = 0 }
+
+fn try_every_plan(program: Program<Seen, Int>, limits: Limits, odds: Int) -> Outcome {
+  var outcome = Outcome {}, plans: List<Plan> = [[]]
+  for length in 0..=limits.max_disturbances {
+    known = Set.of(outcome.failures.map(failure => failure.0))
+    var longer = List<Plan>()
+    for plan in plans {
+      run = awkward.replay(program, limits, plan) catch _ { continue }
+      outcome.plans_tried += 1
+      for problem in problems_of(run, program.runs_forever, odds) {
+        if not known.has(problem) { outcome.failures.push((problem, plan)) }
+      }
+
+      if length == limits.max_disturbances or run.ending is :stalled | :out_of_firings { continue }
+      longer.append(every_disturbance(run.ledger.timers.size).map(next => plan + [next]))
+    }
+
+    plans = longer
+  }
+
+  outcome
+}
+
+fn without_sizes(failure: (Problem, Plan)) -> Text {
+  "{failure}".replace("0.001ms", "").replace("0.002ms", "")
+}
+
+type Largest = Int where 0 <= it <= 2
+
+test "the search finds just what trying every plan finds" (
+  first: [Small; 3],
+  rest: [Request; 3],
+  largest: [Largest; 4],
+  swaps_ties: Bool,
+  runs_forever: Bool,
+  rarity: Small,
+  spare_firings: Small,
+) {
+  set_time_limit(120s)
+  script: Script = [first.map(delay => Request.set(delay))] + rest.map(one => [one].list())
+  program = Program { ..scripted(script, unit: 1us), runs_forever }
+  limits = Limits {
+    run_for: 5us,
+    max_lateness: 1us * largest[0],
+    swaps_ties,
+    max_suspension: 1us * largest[1],
+    max_jump_forward: 1us * largest[2],
+    max_jump_back: 1us * largest[3],
+    max_disturbances: each(1, 2, 3),
+    max_immediate_firings: 2,
+    max_firings: 3 + spare_firings,
+  }
+
+  // A rare failure often takes two disturbances.
+  odds = 7 + 20 * rarity
+  expected = try_every_plan(program, limits, odds)
+  report = awkward.explore(program, limits, seen => is_lucky(seen, odds))
+  found = report.findings.map(finding => (finding.problem, finding.plan))
+  expect report.plans_tried == expected.plans_tried
+  expect found.all(failure => expected.failures.has(failure))
+
+  // Plans that differ only in their sizes are reported once.
+  expect found.map(without_sizes).sorted()
+    == Set.of(expected.failures.map(without_sizes)).keys().sorted()
+}
