@@ -1,0 +1,73 @@
+// Compares the disturbances that the search picks with README.md's words, on generated runs.
+import awkward { Disturbance, Kind, Ledger, Limits }
+import /core/choices { choices }
+import ./scripts { Request, Script, Small, scripted }
+
+const limits = Limits {
+  run_for: 200us,
+  max_lateness: 25us,
+  max_suspension: 120us,
+  max_jump_forward: 100us,
+  max_jump_back: 15us,
+  max_disturbances: 3,
+}
+
+fn is_tried(size: Duration, limit: Duration, edges: [Duration]) -> Bool {
+  size == limit
+    or (size < limit and ([1us, 10us, 100us].has(size) or edges.has(size) or edges.has(size - 1us)))
+}
+
+// What's tried on the firing at this position in the history.
+fn kinds_at(ledger: Ledger<Int>, position: Size) -> List<Kind> {
+  now = ledger.history[position].at
+  so_far = ledger.history[..=position].map(entry => entry.action)
+  pending = ledger.timers.filter(timer => {
+    so_far.has(:set(timer.id))
+      and not so_far.has(:fired(timer.id))
+      and not so_far.has(:canceled(timer.id))
+  })
+
+  step_before =
+    ledger.history[..position].last_where(entry => entry.action is :fired(_))?.at else 0s
+  to_any = ledger.timers.filter(timer => timer.due > now).map(timer => timer.due - now)
+  to_pending = pending.map(timer => timer.due - now)
+
+  var kinds = pending.filter(timer => timer.due <= now).map(timer => Kind.overtaken_by(timer.id))
+  for micros in 1..=120 {
+    size = 1us * micros
+    if is_tried(size, limits.max_lateness, to_any) { kinds.push(:late(size)) }
+    if is_tried(size, limits.max_suspension, to_pending) { kinds.push(:suspension(size)) }
+    if is_tried(size, limits.max_jump_forward, []) { kinds.push(:jump_forward(size)) }
+    if is_tried(size, limits.max_jump_back, [now - step_before]) { kinds.push(:jump_back(size)) }
+  }
+
+  kinds
+}
+
+fn plain_choices(ledger: Ledger<Int>) -> List<Disturbance> {
+  var found = List<Disturbance>()
+  for position, entry in ledger.history {
+    if entry.action is :disturbed(_) { found.clear() }
+    :fired(timer) = entry.action else continue
+    found.append(kinds_at(ledger, position).map(kind => Disturbance { timer, kind }))
+  }
+
+  found
+}
+
+test "each firing is tried with just the sizes that are promised" (
+  first: [Small; 8],
+  rest: [[Request; 2]; 4],
+  picks: [u16; 3],
+) {
+  set_time_limit(120s)
+  script: Script = [first.map(delay => :set(delay))] + rest.map(requests => requests.list())
+  program = scripted(script, unit: 7us)
+  var plan = List<Disturbance>()
+  for pick in picks {
+    run = awkward.replay(program, limits, plan) catch _ { return }
+    (found, expected) = (choices(run.ledger, limits), plain_choices(run.ledger))
+    expect Set.of(found) == Set.of(expected) and found.size == expected.size
+    plan.push(found.get(Int(pick) % max(found.size, 1)) else return)
+  }
+}
