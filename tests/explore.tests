@@ -77,6 +77,7 @@ test "a loop that shows on time is reported, and ends the search" {
   (period, problem): (Duration, Problem) = each((0s, :stalled), (1us, :runaway))
   report = awkward.explore(ticker(period), limits, _ => false)
   expect found(report) == [(problem, [])] and report.plans_tried == 1
+  expect Problem.all.filter(each_problem => report.has(each_problem)) == [problem]
 }
 
 // It sleeps a second, and then polls until the calendar agrees that the second has passed.

@@ -110,6 +110,29 @@ test "a run can last for millennia, but not past the calendar's end" {
   expect tasks.isolated(() => Limits.calm(year * 18_000)) fails tasks.StopReport { .. }
 }
 
+test "every disturbance counts toward the calendar's end" {
+  year = 24h * 365
+  once = Limits { ..Limits.calm(1s), max_jump_back: year * 10_000 }
+  sim.allow_panics(1)
+  expect tasks.isolated(() => Limits { ..once, max_disturbances: 2 }) fails tasks.StopReport { .. }
+}
+
+test "the default limits are those that README.md gives" {
+  expect Limits { run_for: 1s } == Limits {
+    run_for: 1s,
+    max_lateness: 50ms,
+    swaps_ties: true,
+    max_suspension: 1m,
+    max_jump_forward: 1h,
+    max_jump_back: 1h,
+    max_disturbances: 1,
+    max_immediate_firings: 10_000,
+    max_firings: 1_000_000,
+  }
+
+  expect "{a_minute.starts_at}" == "2000-01-01T00:00:00.000Z"
+}
+
 test "a run reaches the default limit of a million firings" {
   set_time_limit(120s)
   run = awkward.run(ticker(1us), a_minute)

@@ -1,5 +1,6 @@
-import awkward { Limits }
+import awkward { BadPlan, Limits }
 import ./programs { alarms, at, request, ticker }
+import ./scripts { scripted }
 
 const calm = Limits.calm(10s)
 
@@ -60,4 +61,48 @@ test "a timeline shows every timer's fate" {
     "        1s  end: finished",
     "        1s  pending reply (#0, deadline 970ms)",
   ]
+}
+
+test "a summary keeps problems and kinds apart" {
+  limits = Limits { ..calm, max_lateness: 50ms }
+  expect awkward
+      .explore(request(970ms), limits, state => not state.has_timed_out)
+      .summary()
+      .lines()[1..]
+    == [
+      "- If reply (#0, deadline 970ms) is 30.001ms late, the check fails.",
+      `  To replay it: [Disturbance { timer: 0, kind: :late(30.001ms) }]`,
+      "- If reply (#0, deadline 970ms) is 30.001ms late, timers are left running: reply (#0, deadline 970ms).",
+      `  To replay it: [Disturbance { timer: 0, kind: :late(30.001ms) }]`,
+    ]
+
+  program = scripted([[:set(1)]], unit: 1s)
+  usual = awkward.run(program, calm).state
+  report = awkward.explore(program, Limits { run_for: 10s }, seen => seen == usual)
+  expect report.summary().lines().filter(line => line.starts_with("-")) == [
+    "- If 0 (#0, deadline 1s) is 0.001ms late, the check fails.",
+    "- If the program is suspended for 0.001ms just before 0 (#0, deadline 1s), the check fails.",
+    "- If the calendar jumps forward 0.001ms just before 0 (#0, deadline 1s), the check fails.",
+    "- If the calendar jumps back 0.001ms just before 0 (#0, deadline 1s), the check fails.",
+  ]
+}
+
+test "a summary gives the whole of the plan that's smallest in total" {
+  program = alarms([("a", 1s), ("b", 2s), ("c", 3s)])
+  limits = Limits { ..calm, max_lateness: 50ms, max_disturbances: 2 }
+  report = awkward.explore(program, limits, diary => {
+    (a, b, c) = (diary[0].1 - 1s, diary[1].1 - 2s, diary[2].1 - 3s)
+    not (a >= 9ms and b >= 1ms) and not (b >= 2ms and c >= 3ms)
+  })
+
+  expect report.summary().lines()[2..] == [
+    `  To replay it: [Disturbance { timer: 1, kind: :late(2ms) }, Disturbance { timer: 2, kind: :late(3ms) }]`,
+    "  And 1 more like it, at other timers.",
+  ]
+}
+
+test "a plan that can't be replayed says why" {
+  expect "{BadPlan.beyond_limits}" == "the limits don't allow these disturbances"
+  expect "{BadPlan.never_happened(at(3, :late(1ms)))}"
+    == "the disturbance of timer #3 never got its chance"
 }
