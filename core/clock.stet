@@ -39,6 +39,7 @@ pub unique type VirtualClock<Label: Owned + Copy> {
   immediate_firings: Size = 0,
 }
   claim is_within(@limits, @plan) and @applied <= @plan.size
+  claim @ledger.disturbances() == @plan[..@applied]
 
   // The queue can't lose a timer.
   claim is_heap(@queue.items(), is_sooner)

@@ -38,6 +38,17 @@ pub type Ledger<Label: Owned + Copy> {
   // The history agrees with the timers, so it can't show one as both canceled and fired.
   claim every entry in @history { is_true_of(entry, @timers) }
 
+  // It leaves nothing out, and has nothing twice.
+  claim every timer in @timers {
+    times_in(@history, :set(timer.id)) == 1
+      and times_in(@history, :fired(timer.id)) == (if timer.status is :fired(_) { 1 } else { 0 })
+      and times_in(@history, :canceled(timer.id))
+        == (if timer.status is :canceled(_) { 1 } else { 0 })
+  }
+
+  // It only grows at its end, so it's in the order in which things happened.
+  claim every method { (old @history).is_prefix_of(@history) }
+
   // Elapsed time never goes backward.
   claim every entry in @history { entry.at <= @elapsed }
   claim every i in 1..@history.size { @history[i - 1].at <= @history[i].at }
@@ -126,6 +137,15 @@ pub spec fn Ledger.is_on_time(self) -> Bool {
       :canceled(_) => true
     }
   }
+}
+
+// The disturbances that the history shows, in order.
+pub spec fn Ledger.disturbances(self) -> [Disturbance] {
+  @history.flat_map(entry => if entry.action is :disturbed(one) { [one] } else { [] })
+}
+
+spec fn times_in(history: [Entry], action: Action) -> Int {
+  history.count(entry => entry.action == action)
 }
 
 spec fn is_true_of<Label: Owned + Copy>(entry: Entry, timers: [Timer<Label>]) -> Bool {

@@ -24,6 +24,7 @@ pub type Run<State: Owned + Copy, Label: Owned + Copy> {
   // The disturbances that happened, in order.
   pub readonly plan: List<Disturbance>,
 }
+  claim @ledger.disturbances() == @plan
   claim if @plan.is_empty() { @ledger.is_on_time() }
   claim if @ending is :idle {
     every timer in @ledger.timers { timer.status != :pending }
@@ -31,7 +32,18 @@ pub type Run<State: Owned + Copy, Label: Owned + Copy> {
 
 // The timers that were still pending when the run ended.
 pub fn Run.pending(self) -> List<Timer<Label>> {
-  claim every timer in result { timer.status == :pending }
+  claim every timer in result {
+    timer.status == :pending
+      and timer.id < @ledger.timers.size
+      and identical(timer, @ledger.timers[timer.id])
+  }
+
+  claim every timer in @ledger.timers {
+    if timer.status is :pending {
+      any listed in result { listed.id == timer.id }
+    }
+  }
+
   claim result.size + @ledger.timers.count(timer => timer.status is :fired(_) | :canceled(_))
     == @ledger.timers.size
 
@@ -67,6 +79,8 @@ pub fn play<State: Owned + Copy, Label: Owned + Copy>(
         program.step(edit state, :fired(clock.ledger.timers[id].label, id), edit clock)
       }
       :ended(ending) => {
+        // No step can get a second clock, but a proof about an unknown step can't tell that.
+        if clock.plan != plan or clock.limits != limits { panic("a run keeps its own clock") }
         return Run { state, ending, ledger: clock.ledger, plan: plan[..clock.applied] }
       }
     }
