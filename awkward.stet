@@ -5,6 +5,7 @@ pub module
 
 import ./core/clock
 import ./core/disturbances
+import ./core/effects { delays_are_limited, is_lateness_within }
 import ./core/ledger
 import ./core/limits
 import ./core/reports
@@ -77,8 +78,13 @@ pub fn replay<State: Owned + Copy, Label: Owned + Copy>(
   limits: Limits,
   plan: [Disturbance],
 ) -> Run<State, Label> fails BadPlan {
+  claim if succeeds {
+    result.plan == plan and is_lateness_within(limits, result.ledger)
+  }
+
   if not limits.allows(plan) { fail :beyond_limits }
   replayed = runs.play(program, limits, plan)
   if plan.get(replayed.plan.size) is some(missed) { fail :never_happened(missed) }
+  proof delays_are_limited(limits, replayed.ledger)
   replayed
 }

@@ -2,6 +2,10 @@
 // between steps it decides which timer fires next.
 
 import ./disturbances { Disturbance }
+import ./effects {
+  added_time, calendar_shift, is_calendar_within, is_delayed_by, latest, nothing_is_clamped,
+  totals_are_limited,
+}
 import ./ledger { Ledger, TimerId }
 import ./limits { Limits, is_within }
 
@@ -49,11 +53,27 @@ pub unique type VirtualClock<Label: Owned + Copy> {
 
   claim if @applied == 0 { @ledger.is_on_time() }
 
+  // The disturbances so far have had just the effects that they describe.
+  claim every one in @plan[..@applied] { one.timer < @ledger.timers.size }
+  claim is_delayed_by(@plan[..@applied], @ledger)
+  claim @calendar_shift.micros() == calendar_shift(@plan[..@applied])
+  claim @horizon.micros() == @limits.run_for.micros() + added_time(@plan[..@applied])
+  claim @ledger.elapsed <= @horizon
+
 // The time since the start of the run. It never goes backward, and stands still during a step.
 pub fn VirtualClock.elapsed(self) -> Duration { @ledger.elapsed }
 
 // What the calendar clock reads. It can jump either way between steps, and timers ignore it.
-pub fn VirtualClock.now(self) -> Moment { @limits.starts_at + @ledger.elapsed + @calendar_shift }
+pub fn VirtualClock.now(self) -> Moment {
+  claim result.micros()
+    == @limits.starts_at.micros() + @elapsed().micros() + calendar_shift(@ledger.disturbances())
+
+  claim is_calendar_within(@limits, @ledger, result)
+
+  proof nothing_is_clamped(@limits, @plan[..@applied])
+  proof totals_are_limited(@limits, @plan[..@applied])
+  @limits.starts_at + @ledger.elapsed + @calendar_shift
+}
 
 // Sets a timer that fires once, when the delay has elapsed. A negative delay counts as zero.
 pub fn VirtualClock.set(edit self, take label: Label, after: Duration) -> ignorable TimerId {
@@ -98,6 +118,13 @@ internal fn VirtualClock.advance(edit self, may_fire: Bool) -> Turn {
     every timer in @ledger.timers { timer.status != :pending }
   }
 
+  claim if result is :ended(:out_of_time) {
+    @elapsed().micros() == @limits.run_for.micros() + added_time(@ledger.disturbances())
+      and every timer in @ledger.timers {
+        if timer.status is :pending { timer.due > @elapsed() }
+      }
+  }
+
   if @is_finished { return :ended(:finished) }
   loop {
     decreases @plan.size - @applied
@@ -111,6 +138,7 @@ internal fn VirtualClock.advance(edit self, may_fire: Bool) -> Turn {
     @wait_until(slot.due)
     if not may_fire { return :ended(:out_of_firings) }
     disturbance = @disturbance_for(slot.id) else return @fire(slot.id)
+    proof nothing_is_clamped(@limits, @plan[..@applied + 1])
     @applied += 1
     @ledger.note(disturbance)
     match disturbance.kind {
@@ -121,8 +149,8 @@ internal fn VirtualClock.advance(edit self, may_fire: Bool) -> Turn {
         @horizon += delay
       }
       :suspension(length) => {
-        @wait_until(@ledger.elapsed + length)
         @horizon += length
+        @wait_until(@ledger.elapsed + length)
       }
       :jump_forward(distance) => @calendar_shift += distance
       :jump_back(distance) => @calendar_shift -= distance
@@ -161,8 +189,9 @@ fn VirtualClock.soonest(edit self) -> Slot? {
 }
 
 fn VirtualClock.wait_until(edit self, time: Duration) {
-  proved require @applied > 0 or every timer in @ledger.timers {
-    if timer.status is :pending { time <= timer.due }
+  proved require time <= @horizon
+  proved require every timer in @ledger.timers {
+    if timer.status is :pending { time.micros() <= latest(@plan[..@applied], timer) }
   }
 
   if time > @ledger.elapsed { @immediate_firings = 0 }

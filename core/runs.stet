@@ -2,6 +2,7 @@
 
 import ./clock { Ending, Event, VirtualClock }
 import ./disturbances { Disturbance }
+import ./effects { added_time, is_delayed_by }
 import ./ledger { Ledger, Timer }
 import ./limits { Limits, is_within }
 import ./wording
@@ -25,6 +26,7 @@ pub type Run<State: Owned + Copy, Label: Owned + Copy> {
   pub readonly plan: List<Disturbance>,
 }
   claim @ledger.disturbances() == @plan
+  claim is_delayed_by(@plan, @ledger)
   claim if @plan.is_empty() { @ledger.is_on_time() }
   claim if @ending is :idle {
     every timer in @ledger.timers { timer.status != :pending }
@@ -65,7 +67,17 @@ pub fn play<State: Owned + Copy, Label: Owned + Copy>(
 ) -> Run<State, Label> {
   proved require is_within(limits, plan)
   claim is_within(limits, result.plan)
+  claim result.plan.is_prefix_of(plan)
   claim terminates
+
+  // A run doesn't go on past its time, or run out of it while a timer is still due.
+  spec end = limits.run_for.micros() + added_time(result.plan)
+  claim result.ledger.elapsed.micros() <= end
+  claim if result.ending is :out_of_time {
+    result.ledger.elapsed.micros() == end and every timer in result.ledger.timers {
+      if timer.status is :pending { timer.due.micros() > end }
+    }
+  }
 
   var state = copy program.start, clock = VirtualClock<Label>.new(limits, plan)
   program.step(edit state, :start, edit clock)
