@@ -60,6 +60,8 @@ pub unique type VirtualClock<Label: Owned + Copy> {
   claim @horizon.micros() == @limits.run_for.micros() + added_time(@plan[..@applied])
   claim @ledger.elapsed <= @horizon
 
+  claim @immediate_firings == @ledger.immediate_firings() <= @limits.max_immediate_firings
+
 // The time since the start of the run. It never goes backward, and stands still during a step.
 pub fn VirtualClock.elapsed(self) -> Duration { @ledger.elapsed }
 
@@ -123,6 +125,10 @@ internal fn VirtualClock.advance(edit self, may_fire: Bool) -> Turn {
       and every timer in @ledger.timers {
         if timer.status is :pending { timer.due > @elapsed() }
       }
+  }
+
+  claim if result is :ended(:stalled) {
+    @ledger.immediate_firings() == @limits.max_immediate_firings
   }
 
   if @is_finished { return :ended(:finished) }

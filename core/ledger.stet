@@ -144,6 +144,11 @@ pub spec fn Ledger.disturbances(self) -> [Disturbance] {
   @history.flat_map(entry => if entry.action is :disturbed(one) { [one] } else { [] })
 }
 
+// How many timers have been both set and fired at the current instant.
+pub spec fn Ledger.immediate_firings(self) -> Int {
+  @timers.count(timer => timer.set_at == @elapsed and timer.status == :fired(@elapsed))
+}
+
 spec fn times_in(history: [Entry], action: Action) -> Int {
   history.count(entry => entry.action == action)
 }

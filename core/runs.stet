@@ -79,6 +79,12 @@ pub fn play<State: Owned + Copy, Label: Owned + Copy>(
     }
   }
 
+  // It's only cut off when it has reached a limit, and it never passes one.
+  claim result.ledger.immediate_firings() <= limits.max_immediate_firings
+  claim if result.ending is :stalled {
+    result.ledger.immediate_firings() == limits.max_immediate_firings
+  }
+
   var state = copy program.start, clock = VirtualClock<Label>.new(limits, plan)
   program.step(edit state, :start, edit clock)
   var firings_left = limits.max_firings
