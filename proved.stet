@@ -1,7 +1,9 @@
 // This file is only here for its proofs. Generic code is proved for the programs that it's given,
 // so this gives it one that can ask anything of the clock, in any order, and end with any verdict.
 import ./awkward { Disturbance, Event, Limits, Program, Report, Run, TimerId, VirtualClock }
+import ./core/clock { ledger_of }
 import ./core/limits { is_within }
+import ./core/runs { is_latest_news, tell }
 
 pub type Request = set(Text, Duration) | cancel(TimerId) | finish
 
@@ -18,6 +20,14 @@ fn obey(edit puppet: Puppet, _event: Event<Text>, edit clock: VirtualClock<Text>
   }
 }
 
+// The claims on `play` count the calls of `tell`. This shows that each is one call of the step.
+pub fn tell_any(edit puppet: Puppet, event: Event<Text>, edit clock: VirtualClock<Text>) {
+  claim obey.calls.size == 1
+  claim before obey(_, told, _) { told == event }
+
+  tell(Program { start: puppet, step: obey }, edit puppet, event, edit clock)
+}
+
 pub fn run_any(start: Puppet, limits: Limits) -> Run<Puppet, Text> {
   claim terminates
   claim every timer in result.ledger.timers {
@@ -30,6 +40,9 @@ pub fn run_any(start: Puppet, limits: Limits) -> Run<Puppet, Text> {
 pub fn replay_any(start: Puppet, limits: Limits, plan: [Disturbance]) -> Run<Puppet, Text> {
   claim terminates
   claim if succeeds { result.plan == plan and is_within(limits, plan) }
+
+  // Whatever calls the step, it only ever tells it the latest news.
+  claim before obey(_, event, clock) { is_latest_news(event, ledger_of(clock)) }
 
   awkward.replay(Program { start, step: obey }, limits, plan)
 }

@@ -6,7 +6,7 @@ import ./effects {
   added_time, calendar_shift, is_calendar_within, is_delayed_by, latest, nothing_is_clamped,
   totals_are_limited,
 }
-import ./ledger { Ledger, TimerId }
+import ./ledger { Entry, Ledger, TimerId }
 import ./limits { Limits, is_within }
 
 pub type Event<Label: Owned + Copy> = start | fired(Label, TimerId)
@@ -33,6 +33,8 @@ pub unique type VirtualClock<Label: Owned + Copy> {
   internal readonly plan: List<Disturbance>,
   // How many of those have happened.
   internal readonly applied: Size = 0,
+  // How many timers have fired.
+  internal readonly firings: Size = 0,
   queue: Heap<Slot> = Heap(),
   // The elapsed time at which the run ends.
   horizon: Duration,
@@ -60,7 +62,18 @@ pub unique type VirtualClock<Label: Owned + Copy> {
   claim @horizon.micros() == @limits.run_for.micros() + added_time(@plan[..@applied])
   claim @ledger.elapsed <= @horizon
 
+  claim @firings == @ledger.firings()
   claim @immediate_firings == @ledger.immediate_firings() <= @limits.max_immediate_firings
+
+  // Nothing that a step can call fires a timer, moves either clock or changes the run's limits.
+  claim every pub method except [advance] {
+    @firings == old @firings
+      and @elapsed() == old @elapsed()
+      and @calendar_shift == old @calendar_shift
+      and @plan == old @plan
+      and @applied == old @applied
+      and @limits == old @limits
+  }
 
 // The time since the start of the run. It never goes backward, and stands still during a step.
 pub fn VirtualClock.elapsed(self) -> Duration { @ledger.elapsed }
@@ -100,6 +113,11 @@ pub fn VirtualClock.cancel(edit self, id: TimerId) -> ignorable Bool {
 // Says that the program is done. The run ends after this step, whatever is still pending.
 pub fn VirtualClock.finish(edit self) { @is_finished = true }
 
+// This lets the claims in proved.stet read what a step can't.
+pub spec fn ledger_of<Label: Owned + Copy>(clock: VirtualClock<Label>) -> Ledger<Label> {
+  clock.ledger
+}
+
 internal fn VirtualClock.new(limits: Limits, plan: [Disturbance]) -> VirtualClock<Label> {
   proved require is_within(limits, plan)
 
@@ -112,6 +130,7 @@ internal type Turn = fired(TimerId) | ended(Ending)
 internal fn VirtualClock.advance(edit self, may_fire: Bool) -> Turn {
   claim terminates
   claim if not may_fire { result is :ended(_) }
+  claim if result is :ended(:out_of_firings) { not may_fire }
   claim if result is :fired(id) {
     (old self).ledger.is_pending(id) and @ledger.timers[id].status == :fired(@elapsed())
   }
@@ -131,6 +150,11 @@ internal fn VirtualClock.advance(edit self, may_fire: Bool) -> Turn {
     @ledger.immediate_firings() == @limits.max_immediate_firings
   }
 
+  claim @firings == old @firings + if result is :fired(_) { 1 } else { 0 }
+  claim if result is :fired(id) {
+    @ledger.history.last() == Entry { at: @elapsed(), action: :fired(id) }
+  }
+
   if @is_finished { return :ended(:finished) }
   loop {
     decreases @plan.size - @applied
@@ -144,23 +168,38 @@ internal fn VirtualClock.advance(edit self, may_fire: Bool) -> Turn {
     @wait_until(slot.due)
     if not may_fire { return :ended(:out_of_firings) }
     disturbance = @disturbance_for(slot.id) else return @fire(slot.id)
-    proof nothing_is_clamped(@limits, @plan[..@applied + 1])
-    @applied += 1
-    @ledger.note(disturbance)
-    match disturbance.kind {
-      :overtaken_by(other) => return @fire(other)
-      :late(delay) => {
-        @ledger.hold_back(slot.id, delay)
-        @queue.push(Slot { due: @ledger.timers[slot.id].due, id: slot.id }, is_sooner)
-        @horizon += delay
-      }
-      :suspension(length) => {
-        @horizon += length
-        @wait_until(@ledger.elapsed + length)
-      }
-      :jump_forward(distance) => @calendar_shift += distance
-      :jump_back(distance) => @calendar_shift -= distance
+    @disturb(disturbance)
+    if disturbance.kind is :overtaken_by(other) { return @fire(other) }
+  }
+}
+
+// Applies the plan's next disturbance. A swap is only noted, since `advance` does the firing.
+fn VirtualClock.disturb(edit self, disturbance: Disturbance) {
+  proved require @plan.get(@applied) == disturbance and @is_ready(disturbance.timer)
+  claim @applied == old @applied + 1 and @plan == old @plan and @firings == old @firings
+  claim every id: TimerId { @ledger.is_pending(id) == (old self).ledger.is_pending(id) }
+  claim if disturbance.kind is :overtaken_by(other) {
+    @is_ready(other) == (old self).is_ready(other)
+  }
+
+  proof nothing_is_clamped(@limits, @plan[..@applied + 1])
+  prove @plan[..@applied + 1] == @plan[..@applied] + [disturbance]
+  id = disturbance.timer
+  @applied += 1
+  @ledger.note(disturbance)
+  match disturbance.kind {
+    :overtaken_by(_) => {}
+    :late(delay) => {
+      @ledger.hold_back(id, delay)
+      @queue.push(Slot { due: @ledger.timers[id].due, id }, is_sooner)
+      @horizon += delay
     }
+    :suspension(length) => {
+      @horizon += length
+      @wait_until(@ledger.elapsed + length)
+    }
+    :jump_forward(distance) => @calendar_shift += distance
+    :jump_back(distance) => @calendar_shift -= distance
   }
 }
 
@@ -206,6 +245,14 @@ fn VirtualClock.wait_until(edit self, time: Duration) {
 
 fn VirtualClock.fire(edit self, id: TimerId) -> Turn {
   proved require @is_ready(id)
+  claim match result {
+    :fired(fired) => fired == id
+      and @firings == old @firings + 1
+      and @ledger.history.last() == Entry { at: @elapsed(), action: :fired(id) }
+    :ended(ending) => ending == :stalled
+      and @firings == old @firings
+      and @immediate_firings == @limits.max_immediate_firings
+  }
 
   // Timers that were set earlier aren't counted, since a crowd of those isn't a loop.
   if @ledger.timers[id].set_at == @ledger.elapsed {
@@ -213,6 +260,7 @@ fn VirtualClock.fire(edit self, id: TimerId) -> Turn {
     @immediate_firings += 1
   }
 
+  @firings += 1
   @ledger.fire(id)
   :fired(id)
 }

@@ -110,6 +110,8 @@ internal fn Ledger.hold_back(edit self, id: TimerId, delay: Duration) {
 }
 
 internal fn Ledger.note(edit self, disturbance: Disturbance) {
+  claim @history == old @history + [Entry { at: @elapsed, action: :disturbed(disturbance) }]
+  claim @disturbances() == (old self).disturbances() + [disturbance]
   claim identical(@timers, old @timers) and @elapsed == old @elapsed
 
   @history.push(Entry { at: @elapsed, action: :disturbed(disturbance) })
@@ -148,6 +150,8 @@ pub spec fn Ledger.disturbances(self) -> [Disturbance] {
 pub spec fn Ledger.immediate_firings(self) -> Int {
   @timers.count(timer => timer.set_at == @elapsed and timer.status == :fired(@elapsed))
 }
+
+pub spec fn Ledger.firings(self) -> Int { @history.count(entry => entry.action is :fired(_)) }
 
 spec fn times_in(history: [Entry], action: Action) -> Int {
   history.count(entry => entry.action == action)

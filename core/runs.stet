@@ -3,7 +3,7 @@
 import ./clock { Ending, Event, VirtualClock }
 import ./disturbances { Disturbance }
 import ./effects { added_time, is_delayed_by }
-import ./ledger { Ledger, Timer }
+import ./ledger { Entry, Ledger, Timer }
 import ./limits { Limits, is_within }
 import ./wording
 
@@ -85,22 +85,58 @@ pub fn play<State: Owned + Copy, Label: Owned + Copy>(
     result.ledger.immediate_firings() == limits.max_immediate_firings
   }
 
-  var state = copy program.start, clock = VirtualClock<Label>.new(limits, plan)
-  program.step(edit state, :start, edit clock)
-  var firings_left = limits.max_firings
-  loop {
-    decreases firings_left
+  claim result.ledger.firings() <= limits.max_firings
+  claim if result.ending is :out_of_firings { result.ledger.firings() == limits.max_firings }
 
-    match clock.advance(may_fire: firings_left > 0) {
-      :fired(id) => {
-        firings_left -= 1
-        program.step(edit state, :fired(clock.ledger.timers[id].label, id), edit clock)
-      }
+  // The program is told of the start, and then of each firing: once, and before the next one.
+  claim before tell<State, Label>(_, _, event, clock) {
+    is_latest_news(event, clock.ledger) and tell.calls.size == clock.ledger.firings()
+  } except [program]
+
+  claim tell.calls.size == 1 + result.ledger.firings() except [program]
+
+  var state = copy program.start, clock = VirtualClock<Label>.new(limits, plan)
+  tell(program, edit state, :start, edit clock)
+  loop {
+    invariant tell.calls.size == 1 + clock.firings and clock.firings <= limits.max_firings
+    decreases limits.max_firings - clock.firings
+
+    match clock.advance(may_fire: clock.firings < limits.max_firings) {
+      :fired(id) => tell(program, edit state, :fired(clock.ledger.timers[id].label, id), edit clock)
       :ended(ending) => {
-        // No step can get a second clock, but a proof about an unknown step can't tell that.
-        if clock.plan != plan or clock.limits != limits { panic("a run keeps its own clock") }
+        if clock.plan != plan or clock.limits != limits { clock_was_replaced() }
         return Run { state, ending, ledger: clock.ledger, plan: plan[..clock.applied] }
       }
     }
+  }
+}
+
+// Every call of the step goes through here, so that the claims above can count them.
+pub fn tell<State: Owned + Copy, Label: Owned + Copy>(
+  program: Program<State, Label>,
+  edit state: State,
+  event: Event<Label>,
+  edit clock: VirtualClock<Label>,
+) {
+  claim clock.firings == old clock.firings
+
+  firings = clock.firings
+  program.step(edit state, event, edit clock)
+  if clock.firings != firings { clock_was_replaced() }
+}
+
+// No step can get a second clock, but a proof about an unknown step can't tell that.
+fn clock_was_replaced() -> never { panic("a run keeps its own clock") }
+
+// Whether the event is the last thing that happened, and has the right timer's label.
+pub spec fn is_latest_news<Label: Owned + Copy>(
+  event: Event<Label>,
+  ledger: Ledger<Label>,
+) -> Bool {
+  match event {
+    :start => ledger.history.is_empty() and ledger.elapsed == 0s
+    :fired(label, id) => ledger.history.last() == Entry { at: ledger.elapsed, action: :fired(id) }
+      and id < ledger.timers.size
+      and identical(label, ledger.timers[id].label)
   }
 }
