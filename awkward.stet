@@ -10,7 +10,7 @@ import ./core/ledger
 import ./core/limits
 import ./core/reports
 import ./core/runs
-import ./core/search
+import ./core/search { has_problem }
 
 // What you write.
 pub type Program<State, Label> = runs.Program<State, Label>
@@ -46,6 +46,13 @@ pub fn explore<State: Owned + Copy, Label: Owned + Copy>(
   check: pure fn(State) -> Bool,
 ) -> Report<Label> {
   claim result.limits == limits
+
+  // Replaying a finding gives the problem that it reports, with the same timers pending.
+  claim every finding in result.findings {
+    replay(program, limits, finding.plan) returns replayed
+      and has_problem(program, replayed, check, finding.problem)
+      and identical(finding.pending, replayed.pending())
+  }
 
   search.explore(program, limits, check)
 }

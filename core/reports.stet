@@ -26,6 +26,9 @@ internal fn Finding.of<State: Owned + Copy, Label: Owned + Copy>(
   problem: Problem,
   run: Run<State, Label>,
 ) -> Finding<Label> {
+  claim result.problem == problem and result.plan == run.plan
+  claim identical(result.pending, run.ledger.timers.filter(timer => timer.status is :pending))
+
   disturbed = run.ledger.timers.filter(timer => run.plan.any(one => {
     one.timer == timer.id or one.kind == :overtaken_by(timer.id)
   }))

@@ -12,6 +12,7 @@ pub fn explore<State: Owned + Copy, Label: Owned + Copy>(
   check: pure fn(State) -> Bool,
 ) -> Report<Label> {
   claim result.limits == limits
+  claim every finding in result.findings { is_repeatable(program, limits, check, finding) }
 
   var report = Report<Label>.new(limits)
   on_time = play(program, limits, [])
@@ -35,7 +36,12 @@ fn try_one_more<State: Owned + Copy, Label: Owned + Copy>(
   plans: [List<Disturbance>],
   edit report: Report<Label>,
 ) -> List<List<Disturbance>> {
+  proved require every finding in report.findings {
+    is_repeatable(program, report.limits, check, finding)
+  }
+
   claim report.limits == old report.limits
+  claim every finding in report.findings { is_repeatable(program, report.limits, check, finding) }
 
   limits = report.limits
   known = Set.of(report.findings.map(finding => finding.problem))
@@ -54,8 +60,7 @@ fn try_one_more<State: Owned + Copy, Label: Owned + Copy>(
           continue
         }
 
-        smallest = shrink(program, limits, check, problem, plan)
-        report.add(Finding.of(problem, play(program, limits, smallest)))
+        report.add(smallest_finding(program, limits, check, problem, plan))
       }
 
       if plan.size < limits.max_disturbances { with_room.push(plan) }
@@ -63,6 +68,21 @@ fn try_one_more<State: Owned + Copy, Label: Owned + Copy>(
   }
 
   with_room
+}
+
+fn smallest_finding<State: Owned + Copy, Label: Owned + Copy>(
+  program: Program<State, Label>,
+  limits: Limits,
+  check: pure fn(State) -> Bool,
+  problem: Problem,
+  plan: [Disturbance],
+) -> Finding<Label> {
+  proved require is_within(limits, plan) and causes(program, limits, check, plan, problem)
+  claim result.problem == problem and is_within(limits, result.plan)
+  claim is_repeatable(program, limits, check, result)
+
+  smallest = shrink(program, limits, check, problem, plan)
+  Finding.of(problem, play(program, limits, smallest))
 }
 
 // Makes each disturbance smaller by bisection, for as long as the plan still causes the problem.
@@ -74,7 +94,9 @@ fn shrink<State: Owned + Copy, Label: Owned + Copy>(
   plan: [Disturbance],
 ) -> List<Disturbance> {
   proved require is_within(limits, plan)
+  proved require causes(program, limits, check, plan, problem)
   claim is_within(limits, result)
+  claim causes(program, limits, check, result, problem)
 
   var best = copy plan
   for position, disturbance in plan {
@@ -103,7 +125,7 @@ fn attempt<State: Owned + Copy, Label: Owned + Copy>(
   limits: Limits,
   plan: [Disturbance],
 ) -> Run<State, Label>? {
-  claim if result is not none { is_within(limits, plan) }
+  claim if result is some(run) { is_within(limits, plan) and run.plan == plan }
 
   if not limits.allows(plan) { return none }
   run = play(program, limits, plan)
@@ -115,6 +137,10 @@ fn problems<State: Owned + Copy, Label: Owned + Copy>(
   run: Run<State, Label>,
   check: pure fn(State) -> Bool,
 ) -> List<Problem> {
+  claim every problem: Problem {
+    result.has(problem) == has_problem(program, run, check, problem)
+  }
+
   // A run that was cut off has no final state to judge.
   should_be_done = match run.ending {
     :stalled => return [:stalled]
@@ -127,4 +153,44 @@ fn problems<State: Owned + Copy, Label: Owned + Copy>(
   if not check(run.state) { found.push(:check_failed) }
   if should_be_done and not run.pending().is_empty() { found.push(:left_running) }
   found
+}
+
+// What each problem means. This shares no code with `problems`.
+pub spec fn has_problem<State: Owned + Copy, Label: Owned + Copy>(
+  program: Program<State, Label>,
+  run: Run<State, Label>,
+  check: pure fn(State) -> Bool,
+  problem: Problem,
+) -> Bool {
+  match problem {
+    :stalled => run.ending == :stalled
+    :runaway => run.ending == :out_of_firings
+    :check_failed => run.ending is :idle | :finished | :out_of_time and not check(run.state)
+    :left_running => (run.ending == :finished
+        or (run.ending == :out_of_time and not program.runs_forever))
+      and any timer in run.ledger.timers { timer.status == :pending }
+  }
+}
+
+// Whether the limits allow the plan, all of it happens, and the run then has this problem.
+spec fn causes<State: Owned + Copy, Label: Owned + Copy>(
+  program: Program<State, Label>,
+  limits: Limits,
+  check: pure fn(State) -> Bool,
+  plan: [Disturbance],
+  problem: Problem,
+) -> Bool {
+  attempt(program, limits, plan) is some(run) and has_problem(program, run, check, problem)
+}
+
+// Whether running the finding's plan again gives its problem, and leaves the same timers pending.
+spec fn is_repeatable<State: Owned + Copy, Label: Owned + Copy>(
+  program: Program<State, Label>,
+  limits: Limits,
+  check: pure fn(State) -> Bool,
+  finding: Finding<Label>,
+) -> Bool {
+  attempt(program, limits, finding.plan) is some(run)
+    and has_problem(program, run, check, finding.problem)
+    and identical(finding.pending, run.ledger.timers.filter(timer => timer.status is :pending))
 }
