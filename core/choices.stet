@@ -1,17 +1,30 @@
 // Which disturbances are worth trying on a run. There are too many sizes to try them all, so it
 // picks those at which the order of events changes, and a spread of others.
 
-import ./disturbances { Disturbance }
+import ./disturbances { Disturbance, Kind }
 import ./ledger { Ledger, TimerId }
 import ./limits { Limits }
 
 // Lists the disturbances that could come next in this run, after any that it already has. Those
 // with the same shape are listed from the smallest to the largest.
 pub fn choices<Label: Owned + Copy>(ledger: Ledger<Label>, limits: Limits) -> List<Disturbance> {
+  // No firing is left out, however long the run.
+  claim every position, entry in ledger.history {
+    if entry.action is :fired(timer) and is_after_disturbances(ledger, position) {
+      has_each_limit(result, timer, limits)
+    }
+  }
+
   last_disturbed = ledger.history.find_last_where(entry => entry.action is :disturbed(_)) else -1
   due_times = ledger.timers.map(timer => timer.due).sorted()
   var found = List<Disturbance>(), pending = Map<TimerId, Duration>(), previous_step = 0s
   for position, entry in ledger.history {
+    invariant every earlier in 0..position {
+      if ledger.history[earlier].action is :fired(timer) and earlier > last_disturbed {
+        has_each_limit(found, timer, limits)
+      }
+    }
+
     match entry.action {
       :set(id) => pending[id] = ledger.timers[id].due
       :canceled(id) => _ = pending.swap_remove(id)
@@ -40,6 +53,8 @@ fn Firing.choices(
   due_times: [Duration],
   limits: Limits,
 ) -> List<Disturbance> {
+  claim has_each_limit(result, @timer, limits)
+
   // A late timer can be passed by one that isn't set yet, but nothing is set in a suspension.
   first = due_times.partition_point(due => due <= @at)
   end = due_times.partition_point(due => due <= @at + limits.max_lateness)
@@ -75,6 +90,8 @@ fn Firing.choices(
 
 // Returns the limit, the powers of ten below it, and the sizes that reach or just pass each edge.
 fn sizes(limit: Duration, edges: [Duration]) -> List<Duration> {
+  claim limit <= 0s or result.has(limit)
+
   var all: List<Duration> = [limit], power = 1us
   while power < limit {
     all.push(power)
@@ -86,4 +103,25 @@ fn sizes(limit: Duration, edges: [Duration]) -> List<Duration> {
   all.sort()
   all.dedup()
   all
+}
+
+spec fn is_after_disturbances<Label: Owned + Copy>(ledger: Ledger<Label>, position: Int) -> Bool {
+  every later, entry in ledger.history { later <= position or entry.action is not :disturbed(_) }
+}
+
+spec fn has_each_limit(found: [Disturbance], timer: TimerId, limits: Limits) -> Bool {
+  every kind: Kind {
+    if is_at_limit(limits, kind) { found.has(Disturbance { timer, kind }) }
+  }
+}
+
+// Whether this is the largest lateness, suspension or jump that the limits allow.
+pub spec fn is_at_limit(limits: Limits, kind: Kind) -> Bool {
+  match kind {
+    :late(size) => 0s < size and size == limits.max_lateness
+    :overtaken_by(_) => false
+    :suspension(size) => 0s < size and size == limits.max_suspension
+    :jump_forward(size) => 0s < size and size == limits.max_jump_forward
+    :jump_back(size) => 0s < size and size == limits.max_jump_back
+  }
 }
