@@ -1,5 +1,7 @@
 // Looks for the disturbances that give a program a problem that it doesn't have on time.
 
+part search_terms
+
 import ./choices { choices }
 import ./disturbances { Disturbance }
 import ./limits { Limits, is_within }
@@ -14,15 +16,61 @@ pub fn explore<State: Owned + Copy, Label: Owned + Copy>(
   claim result.limits == limits
   claim every finding in result.findings { is_repeatable(program, limits, check, finding) }
 
+  // Whatever problem a plan on the search's list causes, the report has that problem.
+  claim every plan: List<Disturbance> {
+    if is_listed(program, limits, plan) {
+      is_covered(program, limits, check, plan, result.findings)
+    }
+  }
+
   var report = Report<Label>.new(limits)
   on_time = play(program, limits, [])
   report.count_plan()
-  for problem in problems(program, on_time, check) { report.add(Finding.of(problem, on_time)) }
+  found = problems(program, on_time, check)
+  for done, problem in found {
+    invariant every i in 0..done { is_reported(report.findings, found[i]) }
 
+    report.add(Finding.of(problem, on_time))
+  }
+
+  prove is_covered(program, limits, check, [], report.findings)
   var plans: List<List<Disturbance>> = [[]]
-  for _ in 0..limits.max_disturbances {
-    if plans.is_empty() { break }
+  for length in 0..limits.max_disturbances {
+    invariant every plan: List<Disturbance> {
+      if is_listed(program, limits, plan) and plan.size <= length {
+        is_covered(program, limits, check, plan, report.findings)
+          and (plan.size < length or length == limits.max_disturbances or plans.has(plan))
+      }
+    }
+
+    if plans.is_empty() {
+      prove every plan: List<Disturbance> {
+        if is_listed(program, limits, plan) { plan.size < length }
+      } by {
+        if plan.size >= length { starts_are_listed(program, limits, plan, length) }
+      }
+
+      break
+    }
+
+    spec shorter = plans
+    spec before = report.findings
     plans = try_one_more(program, check, plans, edit report)
+    prove every plan: List<Disturbance> {
+      if is_listed(program, limits, plan) and plan.size == length + 1 {
+        is_tried(program, limits, check, plan, report.findings, plans)
+      }
+    } by {
+      prove is_listed(program, limits, plan[..length])
+      prove shorter.has(plan[..length])
+      prove plan == plan[..length] + [plan[length]]
+    }
+
+    prove every plan: List<Disturbance> {
+      if is_covered(program, limits, check, plan, before) {
+        is_covered(program, limits, check, plan, report.findings)
+      }
+    }
   }
 
   report
@@ -43,19 +91,58 @@ fn try_one_more<State: Owned + Copy, Label: Owned + Copy>(
   claim report.limits == old report.limits
   claim every finding in report.findings { is_repeatable(program, report.limits, check, finding) }
 
+  claim every problem: Problem {
+    if is_reported(old report.findings, problem) { is_reported(report.findings, problem) }
+  }
+
+  claim every earlier in plans {
+    next_choices(program, report.limits, earlier) is some(next) and every choice in next {
+      is_tried(program, report.limits, check, earlier + [choice], report.findings, result)
+    }
+  }
+
   limits = report.limits
   known = Set.of(report.findings.map(finding => finding.problem))
   var reported = Set<(Problem, List<Disturbance>)>(), with_room = List<List<Disturbance>>()
-  for earlier in plans {
-    base = attempt(program, limits, earlier) else panic("a plan that has run can run again")
+  for done, earlier in plans {
+    invariant every problem: Problem {
+      if is_reported(old report.findings, problem) { is_reported(report.findings, problem) }
+    }
 
-    // Nothing comes after a loop, and every one of its firings would be tried.
-    if base.was_cut_off() { continue }
-    for choice in choices(base.ledger, limits) {
+    invariant every entry in reported { is_reported(report.findings, entry.0) }
+    invariant every i in 0..done {
+      next_choices(program, limits, plans[i]) is some(listed) and every choice in listed {
+        is_tried(program, limits, check, plans[i] + [choice], report.findings, with_room)
+      }
+    }
+
+    next = next_choices(program, limits, earlier) else panic("a plan that has run can run again")
+    spec before = report.findings
+    spec room_before = with_room
+    for tried, choice in next {
+      invariant every problem: Problem {
+        if is_reported(before, problem) { is_reported(report.findings, problem) }
+      }
+
+      invariant every kept in room_before { with_room.has(kept) }
+      invariant every entry in reported { is_reported(report.findings, entry.0) }
+      invariant every i in 0..tried {
+        is_tried(program, limits, check, earlier + [next[i]], report.findings, with_room)
+      }
+
       plan = earlier + [choice]
       run = attempt(program, limits, plan) else continue
       report.count_plan()
-      for problem in problems(program, run, check) {
+      found = problems(program, run, check)
+      spec before_plan = report.findings
+      for seen, problem in found {
+        invariant every p: Problem {
+          if is_reported(before_plan, p) { is_reported(report.findings, p) }
+        }
+
+        invariant every entry in reported { is_reported(report.findings, entry.0) }
+        invariant every i in 0..seen { is_reported(report.findings, found[i]) }
+
         if known.has(problem) or not reported.add((problem, plan.map(one => one.shape()))) {
           continue
         }
@@ -63,11 +150,24 @@ fn try_one_more<State: Owned + Copy, Label: Owned + Copy>(
         report.add(smallest_finding(program, limits, check, problem, plan))
       }
 
+      prove is_covered(program, limits, check, plan, report.findings)
       if plan.size < limits.max_disturbances { with_room.push(plan) }
     }
   }
 
   with_room
+}
+
+// Lists the disturbances to try after these. Returns none if this plan can't be run.
+fn next_choices<State: Owned + Copy, Label: Owned + Copy>(
+  program: Program<State, Label>,
+  limits: Limits,
+  plan: [Disturbance],
+) -> List<Disturbance>? {
+  base = try attempt(program, limits, plan)
+
+  // Nothing comes after a loop, and every one of its firings would be tried.
+  if base.was_cut_off() { [] } else { choices(base.ledger, limits) }
 }
 
 fn smallest_finding<State: Owned + Copy, Label: Owned + Copy>(
@@ -153,44 +253,4 @@ fn problems<State: Owned + Copy, Label: Owned + Copy>(
   if not check(run.state) { found.push(:check_failed) }
   if should_be_done and not run.pending().is_empty() { found.push(:left_running) }
   found
-}
-
-// What each problem means. This shares no code with `problems`.
-pub spec fn has_problem<State: Owned + Copy, Label: Owned + Copy>(
-  program: Program<State, Label>,
-  run: Run<State, Label>,
-  check: pure fn(State) -> Bool,
-  problem: Problem,
-) -> Bool {
-  match problem {
-    :stalled => run.ending == :stalled
-    :runaway => run.ending == :out_of_firings
-    :check_failed => run.ending is :idle | :finished | :out_of_time and not check(run.state)
-    :left_running => (run.ending == :finished
-        or (run.ending == :out_of_time and not program.runs_forever))
-      and any timer in run.ledger.timers { timer.status == :pending }
-  }
-}
-
-// Whether the limits allow the plan, all of it happens, and the run then has this problem.
-spec fn causes<State: Owned + Copy, Label: Owned + Copy>(
-  program: Program<State, Label>,
-  limits: Limits,
-  check: pure fn(State) -> Bool,
-  plan: [Disturbance],
-  problem: Problem,
-) -> Bool {
-  attempt(program, limits, plan) is some(run) and has_problem(program, run, check, problem)
-}
-
-// Whether running the finding's plan again gives its problem, and leaves the same timers pending.
-spec fn is_repeatable<State: Owned + Copy, Label: Owned + Copy>(
-  program: Program<State, Label>,
-  limits: Limits,
-  check: pure fn(State) -> Bool,
-  finding: Finding<Label>,
-) -> Bool {
-  attempt(program, limits, finding.plan) is some(run)
-    and has_problem(program, run, check, finding.problem)
-    and identical(finding.pending, run.ledger.timers.filter(timer => timer.status is :pending))
 }

@@ -1,0 +1,114 @@
+// The terms that the claims about the search use. None of this is built.
+
+part of search
+
+// What each problem means. This shares no code with `problems`.
+pub spec fn has_problem<State: Owned + Copy, Label: Owned + Copy>(
+  program: Program<State, Label>,
+  run: Run<State, Label>,
+  check: pure fn(State) -> Bool,
+  problem: Problem,
+) -> Bool {
+  match problem {
+    :stalled => run.ending == :stalled
+    :runaway => run.ending == :out_of_firings
+    :check_failed => run.ending is :idle | :finished | :out_of_time and not check(run.state)
+    :left_running => (run.ending == :finished
+        or (run.ending == :out_of_time and not program.runs_forever))
+      and any timer in run.ledger.timers { timer.status == :pending }
+  }
+}
+
+// Whether the limits allow the plan, all of it happens, and the run then has this problem.
+spec fn causes<State: Owned + Copy, Label: Owned + Copy>(
+  program: Program<State, Label>,
+  limits: Limits,
+  check: pure fn(State) -> Bool,
+  plan: [Disturbance],
+  problem: Problem,
+) -> Bool {
+  plan.size <= Size.max_items()
+    and attempt(program, limits, plan) is some(run)
+    and has_problem(program, run, check, problem)
+}
+
+// Whether running the finding's plan again gives its problem, and leaves the same timers pending.
+spec fn is_repeatable<State: Owned + Copy, Label: Owned + Copy>(
+  program: Program<State, Label>,
+  limits: Limits,
+  check: pure fn(State) -> Bool,
+  finding: Finding<Label>,
+) -> Bool {
+  attempt(program, limits, finding.plan) is some(run)
+    and has_problem(program, run, check, finding.problem)
+    and identical(finding.pending, run.ledger.timers.filter(timer => timer.status is :pending))
+}
+
+// Whether the plan can be run, and each of its disturbances is a choice after those before it.
+spec fn is_listed<State: Owned + Copy, Label: Owned + Copy>(
+  program: Program<State, Label>,
+  limits: Limits,
+  plan: [Disturbance],
+) -> Bool {
+  if not can_run(program, limits, plan) { return false }
+  last = plan.last() else return true
+  earlier = plan[..plan.size - 1]
+  is_listed(program, limits, earlier)
+    and next_choices(program, limits, earlier) is some(next)
+    and next.has(last)
+}
+
+spec fn can_run<State: Owned + Copy, Label: Owned + Copy>(
+  program: Program<State, Label>,
+  limits: Limits,
+  plan: [Disturbance],
+) -> Bool {
+  plan.size <= Size.max_items() and attempt(program, limits, plan) is not none
+}
+
+spec fn is_reported<Label: Owned + Copy>(findings: [Finding<Label>], problem: Problem) -> Bool {
+  findings.map(finding => finding.problem).has(problem)
+}
+
+// Whether each problem that the plan causes has a finding, though perhaps for another plan.
+spec fn is_covered<State: Owned + Copy, Label: Owned + Copy>(
+  program: Program<State, Label>,
+  limits: Limits,
+  check: pure fn(State) -> Bool,
+  plan: [Disturbance],
+  findings: [Finding<Label>],
+) -> Bool {
+  every problem: Problem {
+    if causes(program, limits, check, plan, problem) { is_reported(findings, problem) }
+  }
+}
+
+// Whether the plan is covered, and is kept for the next round if it has room for more.
+spec fn is_tried<State: Owned + Copy, Label: Owned + Copy>(
+  program: Program<State, Label>,
+  limits: Limits,
+  check: pure fn(State) -> Bool,
+  plan: [Disturbance],
+  findings: [Finding<Label>],
+  with_room: [List<Disturbance>],
+) -> Bool {
+  is_covered(program, limits, check, plan, findings)
+    and (not can_run(program, limits, plan)
+      or plan.size >= limits.max_disturbances
+      or with_room.has(plan))
+}
+
+proof fn starts_are_listed<State: Owned + Copy, Label: Owned + Copy>(
+  program: Program<State, Label>,
+  limits: Limits,
+  plan: [Disturbance],
+  length: Size,
+) {
+  require is_listed(program, limits, plan), length <= plan.size
+  claim is_listed(program, limits, plan[..length])
+
+  if length < plan.size {
+    starts_are_listed(program, limits, plan[..plan.size - 1], length)
+    prove plan[..plan.size - 1][..length] == plan[..length]
+  }
+}
