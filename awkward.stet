@@ -3,6 +3,7 @@
 
 pub module
 
+import ./core/choices { is_at_limit }
 import ./core/clock
 import ./core/disturbances
 import ./core/effects { delays_are_limited, is_lateness_within }
@@ -52,6 +53,27 @@ pub fn explore<State: Owned + Copy, Label: Owned + Copy>(
     replay(program, limits, finding.plan) returns replayed
       and has_problem(program, replayed, check, finding.problem)
       and identical(finding.pending, replayed.pending())
+  }
+
+  // A problem isn't missed if it shows on time, or if it takes just one lateness, suspension or
+  // jump that's as large as its limit, at any timer that fires on time.
+  claim if run(program, limits) returns on_time {
+    every problem: Problem {
+      if has_problem(program, on_time, check, problem) { result.has(problem) }
+    }
+  }
+
+  claim if run(program, limits) returns on_time
+      and on_time.ending is :idle | :finished | :out_of_time {
+    every one: Disturbance {
+      if on_time.ledger.timers.get(one.timer)?.status is some(:fired(_))
+          and is_at_limit(limits, one.kind)
+          and replay(program, limits, [one]) returns disturbed {
+        every problem: Problem {
+          if has_problem(program, disturbed, check, problem) { result.has(problem) }
+        }
+      }
+    }
   }
 
   search.explore(program, limits, check)

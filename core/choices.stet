@@ -9,11 +9,7 @@ import ./limits { Limits }
 // with the same shape are listed from the smallest to the largest.
 pub fn choices<Label: Owned + Copy>(ledger: Ledger<Label>, limits: Limits) -> List<Disturbance> {
   // No firing is left out, however long the run.
-  claim every position, entry in ledger.history {
-    if entry.action is :fired(timer) and is_after_disturbances(ledger, position) {
-      has_each_limit(result, timer, limits)
-    }
-  }
+  claim disturbs_every_firing(result, ledger, limits)
 
   last_disturbed = ledger.history.find_last_where(entry => entry.action is :disturbed(_)) else -1
   due_times = ledger.timers.map(timer => timer.due).sorted()
@@ -103,6 +99,18 @@ fn sizes(limit: Duration, edges: [Duration]) -> List<Duration> {
   all.sort()
   all.dedup()
   all
+}
+
+pub spec fn disturbs_every_firing<Label: Owned + Copy>(
+  found: [Disturbance],
+  ledger: Ledger<Label>,
+  limits: Limits,
+) -> Bool {
+  every position, entry in ledger.history {
+    if entry.action is :fired(timer) and is_after_disturbances(ledger, position) {
+      has_each_limit(found, timer, limits)
+    }
+  }
 }
 
 spec fn is_after_disturbances<Label: Owned + Copy>(ledger: Ledger<Label>, position: Int) -> Bool {

@@ -2,7 +2,7 @@
 
 part search_terms
 
-import ./choices { choices }
+import ./choices { choices, disturbs_every_firing, is_at_limit }
 import ./disturbances { Disturbance }
 import ./limits { Limits, is_within }
 import ./reports { Finding, Problem, Report }
@@ -20,6 +20,12 @@ pub fn explore<State: Owned + Copy, Label: Owned + Copy>(
   claim every plan: List<Disturbance> {
     if is_listed(program, limits, plan) {
       is_covered(program, limits, check, plan, result.findings)
+    }
+  }
+
+  claim every one: Disturbance {
+    if is_extreme(program, limits, one) {
+      is_covered(program, limits, check, [one], result.findings)
     }
   }
 
@@ -41,6 +47,12 @@ pub fn explore<State: Owned + Copy, Label: Owned + Copy>(
         is_covered(program, limits, check, plan, report.findings)
           and (plan.size < length or length == limits.max_disturbances or plans.has(plan))
       }
+    }
+
+    invariant if length == 0 {
+      plans == [[]]
+    } else {
+      next_choices(program, limits, []) is not none
     }
 
     if plans.is_empty() {
@@ -71,6 +83,14 @@ pub fn explore<State: Owned + Copy, Label: Owned + Copy>(
         is_covered(program, limits, check, plan, report.findings)
       }
     }
+  }
+
+  prove every one: Disturbance {
+    if is_extreme(program, limits, one) and can_run(program, limits, [one]) {
+      is_listed(program, limits, [one])
+    }
+  } by {
+    extremes_are_listed(program, limits, one)
   }
 
   report
@@ -164,6 +184,12 @@ fn next_choices<State: Owned + Copy, Label: Owned + Copy>(
   limits: Limits,
   plan: [Disturbance],
 ) -> List<Disturbance>? {
+  claim if result is some(next)
+      and attempt(program, limits, plan) is some(base)
+      and base.ending is :idle | :finished | :out_of_time {
+    disturbs_every_firing(next, base.ledger, limits)
+  }
+
   base = try attempt(program, limits, plan)
 
   // Nothing comes after a loop, and every one of its firings would be tried.

@@ -112,3 +112,36 @@ proof fn starts_are_listed<State: Owned + Copy, Label: Owned + Copy>(
     prove plan[..plan.size - 1][..length] == plan[..length]
   }
 }
+
+// Whether this is as large as its limit, and is at a timer that fires in a whole run on time.
+spec fn is_extreme<State: Owned + Copy, Label: Owned + Copy>(
+  program: Program<State, Label>,
+  limits: Limits,
+  one: Disturbance,
+) -> Bool {
+  is_at_limit(limits, one.kind)
+    and attempt(program, limits, []) is some(on_time)
+    and on_time.ending is :idle | :finished | :out_of_time
+    and on_time.ledger.timers.get(one.timer)?.status is some(:fired(_))
+}
+
+proof fn extremes_are_listed<State: Owned + Copy, Label: Owned + Copy>(
+  program: Program<State, Label>,
+  limits: Limits,
+  one: Disturbance,
+) {
+  require is_extreme(program, limits, one), can_run(program, limits, [one])
+  require next_choices(program, limits, []) is not none
+  claim is_listed(program, limits, [one])
+
+  if attempt(program, limits, []) is some(on_time)
+      and next_choices(program, limits, []) is some(next) {
+    history = on_time.ledger.history
+    prove every entry in history { entry.action is not :disturbed(_) }
+    prove history.count(entry => entry.action == :fired(one.timer)) == 1
+    prove any entry in history { entry.action == :fired(one.timer) }
+    prove disturbs_every_firing(next, on_time.ledger, limits)
+    prove next.has(one)
+    prove is_listed(program, limits, [])
+  }
+}
