@@ -5,7 +5,7 @@ import ./core/clock { ledger_of }
 import ./core/limits { is_within }
 import ./core/runs { is_latest_news, tell }
 
-pub type Request = set(Text, Duration) | cancel(TimerId) | finish
+pub type Request = set(Text, Duration) | cancel(TimerId) | read_calendar | finish
 
 // Each step takes one list of requests from the script.
 pub data Puppet { script: List<List<Request>>, passes: List<Bool> }
@@ -15,6 +15,7 @@ fn obey(edit puppet: Puppet, _event: Event<Text>, edit clock: VirtualClock<Text>
     match request {
       :set(label, delay) => clock.set(label, delay)
       :cancel(id) => clock.cancel(id)
+      :read_calendar => _ = clock.now()
       :finish => clock.finish()
     }
   }
