@@ -66,22 +66,14 @@ pub fn explore<State: Owned + Copy, Label: Owned + Copy>(
     }
 
     spec shorter = plans
-    spec before = report.findings
     plans = try_one_more(program, check, plans, edit report)
     prove every plan: List<Disturbance> {
       if is_listed(program, limits, plan) and plan.size == length + 1 {
         is_tried(program, limits, check, plan, report.findings, plans)
       }
     } by {
-      prove is_listed(program, limits, plan[..length])
       prove shorter.has(plan[..length])
       prove plan == plan[..length] + [plan[length]]
-    }
-
-    prove every plan: List<Disturbance> {
-      if is_covered(program, limits, check, plan, before) {
-        is_covered(program, limits, check, plan, report.findings)
-      }
     }
   }
 

@@ -109,7 +109,6 @@ proof fn starts_are_listed<State: Owned + Copy, Label: Owned + Copy>(
 
   if length < plan.size {
     starts_are_listed(program, limits, plan[..plan.size - 1], length)
-    prove plan[..plan.size - 1][..length] == plan[..length]
   }
 }
 
@@ -138,10 +137,7 @@ proof fn extremes_are_listed<State: Owned + Copy, Label: Owned + Copy>(
       and next_choices(program, limits, []) is some(next) {
     history = on_time.ledger.history
     prove every entry in history { entry.action is not :disturbed(_) }
-    prove history.count(entry => entry.action == :fired(one.timer)) == 1
     prove any entry in history { entry.action == :fired(one.timer) }
     prove disturbs_every_firing(next, on_time.ledger, limits)
-    prove next.has(one)
-    prove is_listed(program, limits, [])
   }
 }
