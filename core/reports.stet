@@ -62,7 +62,7 @@ internal fn Report.new(limits: Limits) -> Report<Label> { Report { limits } }
 internal fn Report.count_plan(edit self) { @plans_tried += 1 }
 
 internal fn Report.add(edit self, take finding: Finding<Label>) {
-  proved require is_within(@limits, finding.plan)
+  require @limits.allows(finding.plan)
   claim identical(@findings, old @findings + [old finding]) and @limits == old @limits
 
   @findings.push(finding)

@@ -1,4 +1,8 @@
 // Looks for the disturbances that give a program a problem that it doesn't have on time.
+//
+// An importer has to prove a function again, with all of its invariants, if it calls one that has a
+// `proved require`. So only `attempt` does that here, and the others have conditions in their
+// claims.
 
 part search_terms
 
@@ -14,7 +18,7 @@ pub fn explore<State: Owned + Copy, Label: Owned + Copy>(
   check: pure fn(State) -> Bool,
 ) -> Report<Label> {
   claim result.limits == limits
-  claim every finding in result.findings { is_repeatable(program, limits, check, finding) }
+  claim are_repeatable(program, limits, check, result.findings)
 
   // Whatever problem a plan on the search's list causes, the report has that problem.
   claim every plan: List<Disturbance> {
@@ -23,6 +27,7 @@ pub fn explore<State: Owned + Copy, Label: Owned + Copy>(
     }
   }
 
+  // That list has the largest disturbances of every firing.
   claim every one: Disturbance {
     if is_extreme(program, limits, one) {
       is_covered(program, limits, check, [one], result.findings)
@@ -30,12 +35,13 @@ pub fn explore<State: Owned + Copy, Label: Owned + Copy>(
   }
 
   var report = Report<Label>.new(limits)
-  on_time = play(program, limits, [])
+  on_time = attempt(program, limits, []) else panic("any limits allow a run on time")
   report.count_plan()
   found = problems(program, on_time, check)
   for done, problem in found {
     invariant every i in 0..done { is_reported(report.findings, found[i]) }
 
+    // allow(slow-guard): it loops over one plan, once for each finding.
     report.add(Finding.of(problem, on_time))
   }
 
@@ -96,13 +102,12 @@ fn try_one_more<State: Owned + Copy, Label: Owned + Copy>(
   plans: [List<Disturbance>],
   edit report: Report<Label>,
 ) -> List<List<Disturbance>> {
-  proved require every finding in report.findings {
-    is_repeatable(program, report.limits, check, finding)
+  claim report.limits == old report.limits
+  claim if are_repeatable(program, report.limits, check, old report.findings) {
+    are_repeatable(program, report.limits, check, report.findings)
   }
 
-  claim report.limits == old report.limits
-  claim every finding in report.findings { is_repeatable(program, report.limits, check, finding) }
-
+  // No problem is dropped from the report, and no plan is skipped.
   claim every problem: Problem {
     if is_reported(old report.findings, problem) { is_reported(report.findings, problem) }
   }
@@ -121,6 +126,10 @@ fn try_one_more<State: Owned + Copy, Label: Owned + Copy>(
       if is_reported(old report.findings, problem) { is_reported(report.findings, problem) }
     }
 
+    invariant if are_repeatable(program, limits, check, old report.findings) {
+      are_repeatable(program, limits, check, report.findings)
+    }
+
     invariant every entry in reported { is_reported(report.findings, entry.0) }
     invariant every i in 0..done {
       next_choices(program, limits, plans[i]) is some(listed) and every choice in listed {
@@ -134,6 +143,10 @@ fn try_one_more<State: Owned + Copy, Label: Owned + Copy>(
     for tried, choice in next {
       invariant every problem: Problem {
         if is_reported(before, problem) { is_reported(report.findings, problem) }
+      }
+
+      invariant if are_repeatable(program, limits, check, old report.findings) {
+        are_repeatable(program, limits, check, report.findings)
       }
 
       invariant every kept in room_before { with_room.has(kept) }
@@ -152,6 +165,10 @@ fn try_one_more<State: Owned + Copy, Label: Owned + Copy>(
           if is_reported(before_plan, p) { is_reported(report.findings, p) }
         }
 
+        invariant if are_repeatable(program, limits, check, old report.findings) {
+          are_repeatable(program, limits, check, report.findings)
+        }
+
         invariant every entry in reported { is_reported(report.findings, entry.0) }
         invariant every i in 0..seen { is_reported(report.findings, found[i]) }
 
@@ -159,6 +176,7 @@ fn try_one_more<State: Owned + Copy, Label: Owned + Copy>(
           continue
         }
 
+        // allow(slow-guard): it loops over one plan, once for each finding.
         report.add(smallest_finding(program, limits, check, problem, plan))
       }
 
@@ -195,12 +213,16 @@ fn smallest_finding<State: Owned + Copy, Label: Owned + Copy>(
   problem: Problem,
   plan: [Disturbance],
 ) -> Finding<Label> {
-  proved require is_within(limits, plan) and causes(program, limits, check, plan, problem)
   claim result.problem == problem and is_within(limits, result.plan)
-  claim is_repeatable(program, limits, check, result)
+  claim if causes(program, limits, check, plan, problem) {
+    is_repeatable(program, limits, check, result)
+  }
 
   smallest = shrink(program, limits, check, problem, plan)
-  Finding.of(problem, play(program, limits, smallest))
+  Finding.of(
+    problem,
+    attempt(program, limits, smallest) else panic("a plan that has run can run again"),
+  )
 }
 
 // Makes each disturbance smaller by bisection, for as long as the plan still causes the problem.
@@ -211,10 +233,10 @@ fn shrink<State: Owned + Copy, Label: Owned + Copy>(
   problem: Problem,
   plan: [Disturbance],
 ) -> List<Disturbance> {
-  proved require is_within(limits, plan)
-  proved require causes(program, limits, check, plan, problem)
-  claim is_within(limits, result)
-  claim causes(program, limits, check, result, problem)
+  claim if is_within(limits, plan) { is_within(limits, result) }
+  claim if causes(program, limits, check, plan, problem) {
+    causes(program, limits, check, result, problem)
+  }
 
   var best = copy plan
   for position, disturbance in plan {

@@ -32,6 +32,15 @@ spec fn causes<State: Owned + Copy, Label: Owned + Copy>(
     and has_problem(program, run, check, problem)
 }
 
+spec fn are_repeatable<State: Owned + Copy, Label: Owned + Copy>(
+  program: Program<State, Label>,
+  limits: Limits,
+  check: pure fn(State) -> Bool,
+  findings: [Finding<Label>],
+) -> Bool {
+  every finding in findings { is_repeatable(program, limits, check, finding) }
+}
+
 // Whether running the finding's plan again gives its problem, and leaves the same timers pending.
 spec fn is_repeatable<State: Owned + Copy, Label: Owned + Copy>(
   program: Program<State, Label>,
