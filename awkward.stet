@@ -8,7 +8,7 @@ import ./core/clock
 import ./core/disturbances
 import ./core/effects { delays_are_limited, is_lateness_within }
 import ./core/ledger
-import ./core/limits
+import ./core/limits { is_within }
 import ./core/reports
 import ./core/runs
 import ./core/search { has_problem }
@@ -110,6 +110,8 @@ pub fn replay<State: Owned + Copy, Label: Owned + Copy>(
   claim if succeeds {
     result.plan == plan and is_lateness_within(limits, result.ledger)
   }
+
+  claim (fails :beyond_limits) == not is_within(limits, plan)
 
   if not limits.allows(plan) { fail :beyond_limits }
   replayed = runs.play(program, limits, plan)

@@ -266,6 +266,11 @@ fn attempt<State: Owned + Copy, Label: Owned + Copy>(
   plan: [Disturbance],
 ) -> Run<State, Label>? {
   claim if result is some(run) { is_within(limits, plan) and run.plan == plan }
+  claim if is_within(limits, plan)
+      and play(program, limits, plan) returns run
+      and run.plan == plan {
+    result is not none
+  }
 
   if not limits.allows(plan) { return none }
   run = play(program, limits, plan)
