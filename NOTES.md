@@ -10,15 +10,20 @@
 2. No timer fires after I've canceled it, and none fires twice.
 3. Elapsed time never goes backward, whatever the calendar does.
 4. Every timer that I set is accounted for as fired, canceled or still pending.
-5. A reported disturbance stays within my limits.
+5. A reported disturbance stays within my limits, and so does what it does to my timers and the calendar.
 6. When I replay a reported disturbance, I get the problem that was reported.
 7. A run always ends, even if my timers never let time advance.
+8. My step is told of every timer that fires, and of no other.
+9. The search never keeps quiet about a problem that one of its plans causes.
 
 ## Other rules
 - Time is counted in microseconds, and stands still during a step.
 - A negative delay counts as zero. Timers with the same deadline fire in the order in which they were set, unless they're swapped.
 - A timer that's due exactly at the end of `run_for` still fires.
 - Lateness and suspensions lengthen a run, so a repeating timer may fire more often than it does on time.
+- A late timer can be caught in a suspension too, and is then later than `max_lateness`.
+- The count of immediate firings starts afresh whenever time elapses, even by lateness or a suspension. A jump in the calendar doesn't restart it.
+- A program that runs for ever is checked when its time runs out.
 - Once a problem is found, plans with more disturbances don't report it. So a check that fails on time is reported just once, and the search goes on for the other problems.
 - A run that's stalled or a runaway isn't checked or disturbed further. If that happens on time, there's no search.
 - Plans that cause the same problem and differ only in their sizes are reported once. A summary shows the smallest finding for each problem and sequence of kinds, and counts the rest.

@@ -70,12 +70,35 @@ It disturbs every firing, but **it samples the sizes, so "no problems" isn't a p
 Each plan is a whole run, and there are about 40 plans for each firing, or more when many timers are pending. With a trivial step, 1,000 firings took under a second, 5,000 took 22 s, and 500 timers that were all pending at once took 5 s. Each extra disturbance multiplies the cost: with two, 30 firings take about as long as 1,000 do with one.
 
 ## What's proved
-These are proved for a step function that makes any calls to the clock in any order (proved.stet):
+These are proved for a step function that makes any calls to the clock in any order (proved.stet). They're about calls that return, so they say nothing once a step or a check panics.
+
+**Timers**
 - No timer fires before its deadline, and in an undisturbed run each one that fires does so exactly at its deadline.
 - Only a pending timer fires, so none fires twice or after it's canceled.
-- Elapsed time never goes backward.
-- Every timer that was set stays in the ledger as fired, canceled or pending, and a run only ends as idle when none is pending.
-- Every reported plan is within your limits, and has no disturbance twice on one timer. The search checks each plan before it runs it, and that check is proved to match the limits.
-- A run ends, as long as each of your steps does.
+- Your step is told of the start, and then of each firing: once, with the right id and label, and before the next timer fires. It's told of nothing else.
+- Elapsed time never goes backward, and nothing that a step calls moves either clock.
+- Every timer that was set stays in the ledger as fired, canceled or pending, and `pending()` lists just the pending ones. The history has each setting, firing and canceling once, and each disturbance in order.
 
-The rest is only tested. A plain model of the clock checks that each disturbance has the effect that it describes, and that your step gets the right events and times. Generated programs check that a finding replays, and doesn't when its last disturbance is a microsecond smaller. Examples check what the search finds, how it tells a loop from a busy instant, and the report's words.
+**Disturbances**
+- Every reported plan is within your limits, and has no disturbance twice on one timer. `replay` says that a plan is beyond the limits just when it is.
+- A timer that fires is late by the lateness that it was given, and beyond that by no more than the run's suspensions. So it's never later than `max_lateness`, plus `max_suspension` for each suspension in the run, and no timer is left waiting longer.
+- The calendar reads its start, plus elapsed time, plus the jumps so far. So it's never off by more than one limit for each jump in that direction.
+
+**Endings**
+- A run ends, as long as each of your steps does.
+- It's only idle when no timer is pending, and only out of time when none is due within `run_for`, plus its lateness and suspensions. It's only stalled or a runaway when it has reached that limit, and it never passes one.
+
+**The search**
+- Replaying a finding succeeds, and gives the problem that was reported, with the same timers pending.
+- A problem that shows on time is reported. So is one that a single lateness, suspension or jump causes when it's as large as its limit, at any timer that fires on time, unless the run on time was stalled or a runaway.
+- If any plan that the search lists causes a problem, at any depth, the report has that problem. That doesn't say which plans it's reported for.
+
+## What's checked at run time
+- A step can't get hold of a second clock, but the prover can't tell that of a step that it hasn't seen. So a run checks that its clock's count of firings, plan and limits are the ones that it had, and the proofs about a whole run rely on that.
+- The search checks each plan against the limits before it runs it, and again as it reports it. That check is proved to match the limits.
+
+## What's only tested
+- **The clock,** against a plain model on generated programs: the order of ties and overdue timers, swaps, `finish`, and that a disturbance happens when it gets its chance.
+- **Which plans are tried,** against a search that replays every plan of up to three disturbances, on programs so small that no size is skipped. That covers swaps, combinations, that each distinct finding is reported once, and that a run that was cut off isn't disturbed further. The sizes below each limit are compared with a plain list of those promised above.
+- **Shrinking.** Examples check that each disturbance in a plan is shrunk, and generated programs check that a finding goes away when its last one is a microsecond smaller. Bisection may not find the smallest size of all, if a problem comes and goes as the size grows.
+- **The words** of summaries and timelines, and the default limits, by examples.
