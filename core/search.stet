@@ -45,6 +45,7 @@ pub fn explore<State: Owned + Copy, Label: Owned + Copy>(
     report.add(Finding.of(problem, on_time))
   }
 
+  // Each round covers the plans with one more disturbance, starting from the empty one.
   prove is_covered(program, limits, check, [], report.findings)
   var plans: List<List<Disturbance>> = [[]]
   for length in 0..limits.max_disturbances {
