@@ -101,4 +101,5 @@ These are proved for a step function that makes any calls to the clock in any or
 - **The clock,** against a plain model on generated programs: the order of ties and overdue timers, swaps, `finish`, and that a disturbance happens when it gets its chance.
 - **Which plans are tried,** against a search that replays every plan of up to three disturbances, on programs so small that no size is skipped. That covers swaps, combinations, that each distinct finding is reported once, and that a run that was cut off isn't disturbed further. The sizes below each limit are compared with a plain list of those promised above.
 - **Shrinking.** Examples check that each disturbance in a plan is shrunk, and generated programs check that a finding goes away when its last one is a microsecond smaller. Bisection may not find the smallest size of all, if a problem comes and goes as the size grows.
+- **That a step can't copy its clock, make another or reach inside it,** even in a test. The compiler refuses those, and test/one_clock.sh tries each way.
 - **The words** of summaries and timelines, and the default limits, by examples.

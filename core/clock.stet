@@ -25,7 +25,8 @@ data Slot { due: Duration, id: TimerId }
 // Ties fire in the order in which they were set.
 fn is_sooner(a: Slot, b: Slot) -> Bool { a.due < b.due or (a.due == b.due and a.id < b.id) }
 
-// It's unique so that a step function can't keep a copy, and turn time back by restoring it.
+// A step mustn't be able to copy it, since restoring the copy would undo what the step had set or
+// canceled. Being unique isn't enough: test code may copy a unique value, unless it must finish.
 pub unique type VirtualClock<Label: Owned + Copy> {
   internal readonly ledger: Ledger<Label>,
   internal readonly limits: Limits,
@@ -43,7 +44,7 @@ pub unique type VirtualClock<Label: Owned + Copy> {
   is_finished: Bool = false,
   // How many timers have been both set and fired at the current instant.
   immediate_firings: Size = 0,
-}
+} must finish
   claim is_within(@limits, @plan) and @applied <= @plan.size
   claim @ledger.disturbances() == @plan[..@applied]
 
@@ -122,6 +123,12 @@ internal fn VirtualClock.new(limits: Limits, plan: [Disturbance]) -> VirtualCloc
   proved require is_within(limits, plan)
 
   VirtualClock { ledger: Ledger.new(), limits, plan, horizon: limits.run_for }
+}
+
+// Uses up the clock at the end of its run.
+internal fn VirtualClock.into_ledger(take self) -> Ledger<Label> {
+  VirtualClock { ledger, .. } = take self
+  ledger
 }
 
 internal type Turn = fired(TimerId) | ended(Ending)

@@ -105,7 +105,7 @@ pub fn play<State: Owned + Copy, Label: Owned + Copy>(
       :fired(id) => tell(program, edit state, :fired(clock.ledger.timers[id].label, id), edit clock)
       :ended(ending) => {
         if clock.plan != plan or clock.limits != limits { clock_was_replaced() }
-        return Run { state, ending, ledger: clock.ledger, plan: plan[..clock.applied] }
+        return Run { state, ending, plan: plan[..clock.applied], ledger: clock.into_ledger() }
       }
     }
   }
