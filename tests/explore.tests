@@ -1,4 +1,4 @@
-import awkward { Disturbance, Event, Limits, Problem, Program, Report, VirtualClock }
+import awkward { Disturbance, Event, Limits, Problem, Program, Report, TimerId, VirtualClock }
 import ./programs { alarms, at, request, ticker }
 
 const calm = Limits.calm(10s)
@@ -171,4 +171,32 @@ test "a window of a microsecond is found if it's at another timer's deadline" {
   program = alarms([("a", 1s), ("b", 1_023_456us)])
   report = awkward.explore(program, limits, diary => diary[0].1 != diary[1].1)
   expect found(report) == [(:check_failed, [at(0, :late(23_456us))])]
+}
+
+data Payment { timeout: TimerId = 0, is_retrying: Bool = false, has_paid_twice: Bool = false }
+
+// After a timeout it pauses and tries again. It pays twice if the first reply comes in that retry.
+fn pay(edit payment: Payment, event: Event<Text>, edit clock: VirtualClock<Text>) {
+  match event {
+    :start => {
+      clock.set("reply", 970ms)
+      payment.timeout = clock.set("timeout", 1s)
+    }
+    :fired("reply", _) => {
+      clock.cancel(payment.timeout)
+      payment.has_paid_twice = payment.is_retrying
+    }
+    :fired("timeout", _) => clock.set("retry", 5ms)
+    :fired("retry", _) => {
+      payment.is_retrying = true
+      clock.set("second reply", 10ms)
+    }
+    :fired(_, _) => payment.is_retrying = false
+  }
+}
+
+test "a late timer is tried between timers that are only set because it's late" {
+  program = Program { start: Payment {}, step: pay }
+  report = awkward.explore(program, Limits { run_for: 10s }, payment => not payment.has_paid_twice)
+  expect found(report) == [(:check_failed, [at(0, :late(35ms + 1us))])]
 }
