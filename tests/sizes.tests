@@ -1,7 +1,7 @@
 // Compares the disturbances that the search picks with README.md's words, on generated runs.
-import awkward { Disturbance, Kind, Ledger, Limits }
+import awkward { Disturbance, Kind, Ledger, Limits, TimerId }
 import /core/choices { choices }
-import ./scripts { Request, Script, Small, scripted }
+import ./scripts { Request, Script, Seen, Small, scripted }
 
 const limits = Limits {
   run_for: 200us,
@@ -69,5 +69,34 @@ test "each firing is tried with just the sizes that are promised" (
     (found, expected) = (choices(run.ledger, limits), plain_choices(run.ledger))
     expect Set.of(found) == Set.of(expected) and found.size == expected.size
     plan.push(found.get(Int(pick) % max(found.size, 1)) else return)
+  }
+}
+
+// The timers that fired before this one, or none if it never fired.
+fn fired_before(seen: Seen, timer: TimerId) -> List<Int>? {
+  ids = seen.readings.map(reading => reading.0)
+  copy ids[..try ids.find(timer)]
+}
+
+// This doesn't ask how sizes are picked. It finds the places by trying every size there is.
+test "a late timer is tried in every place among the others that it can reach" (
+  first: [Small; 3],
+  rest: [[Request; 2]; 4],
+  timer: Small,
+) {
+  set_time_limit(120s)
+  script: Script = [first.map(delay => :set(delay))] + rest.map(requests => requests.list())
+  program = scripted(script, unit: 7us)
+  only_late = Limits { ..Limits.calm(200us), max_lateness: 60us }
+  var places = Set<List<Int>?>()
+  for micros in 1..=60 {
+    plan = [Disturbance { timer, kind: :late(1us * micros) }]
+    run = awkward.replay(program, only_late, plan) catch :never_happened(_) { return }
+    places.add(fired_before(run.state, timer))
+  }
+
+  for place in places {
+    report = awkward.explore(program, only_late, seen => fired_before(seen, timer) != place)
+    expect report.has(:check_failed)
   }
 }
