@@ -25,7 +25,7 @@
 - The count of immediate firings starts afresh whenever time elapses, even by lateness or a suspension. A jump in the calendar doesn't restart it.
 - A program that runs for ever is checked when its time runs out.
 - Once a problem is found, plans with more disturbances don't report it. So a check that fails on time is reported just once, and the search goes on for the other problems.
-- A run that's stalled or a runaway isn't checked or disturbed further. If that happens on time, there's no search.
+- A run that's stalled or a runaway isn't checked or disturbed further. If that happens on time, there's no search. If it happens when a timer is as late as it may be, smaller sizes aren't aimed at that run's deadlines.
 - Plans that cause the same problem and differ only in their sizes are reported once. A summary shows the smallest finding for each problem and sequence of kinds, and counts the rest.
 - A jump in the calendar lasts for the rest of the run.
 - Canceling an id that the run never gave out panics, and so does making limits that could take the calendar more than 18,000 years from 1970.

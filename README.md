@@ -65,7 +65,7 @@ A timer that's pending when a run ends is reported as left running. For a servic
 `starts_at` sets the calendar, which otherwise starts at 2000-01-01. To turn on just some kinds, write `Limits { ..Limits.calm(10s), max_lateness: 5ms }`.
 
 ## What the search covers
-It disturbs every firing, but **it samples the sizes, so "no problems" isn't a proof.** It tries each limit, the powers of ten below it, the delays that reach or just pass another timer's deadline, and the jump back to the step before. It then shrinks what fails by bisection, to the microsecond. A failure that needs some other narrow range of sizes can be missed.
+It disturbs every firing, but **it samples the sizes, so "no problems" isn't a proof.** It tries each limit, the powers of ten below it, the delays that reach or just pass another timer's deadline, and the jump back to the step before. Those deadlines include the ones that are only set because a timer is late, such as a retry's, so a late timer is tried in every place among the others that it can reach. It then shrinks what fails by bisection, to the microsecond. A failure that needs some other narrow range of sizes can be missed.
 
 Each plan is a whole run, and there are about 40 plans for each firing, or more when many timers are pending. With a trivial step, 1,000 firings took under a second, 5,000 took 22 s, and 500 timers that were all pending at once took 5 s. Each extra disturbance multiplies the cost: with two, 30 firings take about as long as 1,000 do with one.
 
@@ -99,7 +99,7 @@ These are proved for a step function that makes any calls to the clock in any or
 
 ## What's only tested
 - **The clock,** against a plain model on generated programs: the order of ties and overdue timers, swaps, `finish`, and that a disturbance happens when it gets its chance.
-- **Which plans are tried,** against a search that replays every plan of up to three disturbances, on programs so small that no size is skipped. That covers swaps, combinations, that each distinct finding is reported once, and that a run that was cut off isn't disturbed further. The sizes below each limit are compared with a plain list of those promised above.
+- **Which plans are tried,** against a search that replays every plan of up to three disturbances, on programs so small that no size is skipped. That covers swaps, combinations, that each distinct finding is reported once, and that a run that was cut off isn't disturbed further. The sizes below each limit are compared with a plain list of those promised above, and the places that a late timer reaches with a replay of every lateness.
 - **Shrinking.** Examples check that each disturbance in a plan is shrunk, and generated programs check that a finding goes away when its last one is a microsecond smaller. Bisection may not find the smallest size of all, if a problem comes and goes as the size grows.
 - **That a step can't copy its clock, make another or reach inside it,** even in a test. The compiler refuses those, and test/one_clock.sh tries each way.
 - **The words** of summaries and timelines, and the default limits, by examples.

@@ -6,8 +6,13 @@ import ./ledger { Ledger, TimerId }
 import ./limits { Limits }
 
 // Lists the disturbances that could come next in this run, after any that it already has. Those
-// with the same shape are listed from the smallest to the largest.
-pub fn choices<Label: Owned + Copy>(ledger: Ledger<Label>, limits: Limits) -> List<Disturbance> {
+// with the same shape are listed from the smallest to the largest. `due_times_if_late` says
+// when timers are due if the given one is held back, which can set some that this run never does.
+pub fn choices<Label: Owned + Copy>(
+  ledger: Ledger<Label>,
+  limits: Limits,
+  due_times_if_late: pure fn(TimerId) -> List<Duration>,
+) -> List<Disturbance> {
   // No firing is left out, however long the run.
   claim disturbs_every_firing(result, ledger, limits)
 
@@ -29,7 +34,7 @@ pub fn choices<Label: Owned + Copy>(ledger: Ledger<Label>, limits: Limits) -> Li
         _ = pending.swap_remove(timer)
         if position > last_disturbed {
           firing = Firing { timer, at: entry.at, previous_step }
-          found.append(firing.choices(pending, due_times, limits))
+          found.append(firing.choices(pending, due_times, due_times_if_late(timer), limits))
         }
 
         previous_step = entry.at
@@ -42,11 +47,13 @@ pub fn choices<Label: Owned + Copy>(ledger: Ledger<Label>, limits: Limits) -> Li
 
 data Firing { timer: TimerId, at: Duration, previous_step: Duration }
 
-// `others` says when each other pending timer is due, and `due_times` is for the whole run.
+// `others` says when each other pending timer is due. `due_times` is for the whole run, and
+// `due_if_late` for the one in which this timer is held back.
 fn Firing.choices(
   self,
   others: Map<TimerId, Duration>,
   due_times: [Duration],
+  due_if_late: [Duration],
   limits: Limits,
 ) -> List<Disturbance> {
   claim has_each_limit(result, @timer, limits)
@@ -54,34 +61,23 @@ fn Firing.choices(
   // A late timer can be passed by one that isn't set yet, but nothing is set in a suspension.
   first = due_times.partition_point(due => due <= @at)
   end = due_times.partition_point(due => due <= @at + limits.max_lateness)
-  lateness = sizes(limits.max_lateness, due_times[first..end].map(due => due - @at))
+  lateness = sizes(limits.max_lateness, (due_times[first..end] + due_if_late).map(due => due - @at))
   suspensions = sizes(limits.max_suspension, others.map((_, due) => due - @at))
 
   // Jumping back by this much makes the calendar read the same in two steps.
   jumps_back = sizes(limits.max_jump_back, [@at - @previous_step])
 
-  var found = lateness.map(size => Disturbance { timer: @timer, kind: :late(size) })
+  var kinds = lateness.map(size => Kind.late(size))
   if limits.swaps_ties {
     for other, due in others {
-      if due <= @at {
-        found.push(Disturbance { timer: @timer, kind: :overtaken_by(other) })
-      }
+      if due <= @at { kinds.push(:overtaken_by(other)) }
     }
   }
 
-  for size in suspensions {
-    found.push(Disturbance { timer: @timer, kind: :suspension(size) })
-  }
-
-  for size in sizes(limits.max_jump_forward, []) {
-    found.push(Disturbance { timer: @timer, kind: :jump_forward(size) })
-  }
-
-  for size in jumps_back {
-    found.push(Disturbance { timer: @timer, kind: :jump_back(size) })
-  }
-
-  found
+  kinds.append(suspensions.map(size => Kind.suspension(size)))
+  kinds.append(sizes(limits.max_jump_forward, []).map(size => Kind.jump_forward(size)))
+  kinds.append(jumps_back.map(size => Kind.jump_back(size)))
+  kinds.map(kind => Disturbance { timer: @timer, kind })
 }
 
 // Returns the limit, the powers of ten below it, and the sizes that reach or just pass each edge.

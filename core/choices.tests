@@ -5,7 +5,9 @@ expect sizes(1ms, []) == [1us, 10us, 100us, 1ms]
 expect sizes(50us, [30us, -5us, 50us, 9s, 30us]) == [1us, 10us, 30us, 31us, 50us]
 
 fn kinds_for(timer: TimerId, ledger: Ledger<Text>, limits: Limits) -> List<Kind> {
-  choices(ledger, limits).filter(choice => choice.timer == timer).map(choice => choice.kind)
+  choices(ledger, limits, _ => [])
+    .filter(choice => choice.timer == timer)
+    .map(choice => choice.kind)
 }
 
 // Timers 0 and 1 tie at 5us. Timer 2 is pending till 8us, and timer 3 is set later, for 9us.
@@ -33,7 +35,8 @@ test "a suspension is tried up to each pending deadline" {
 
 test "only timers that are due together are swapped" {
   limits = Limits { ..Limits.calm(1s), swaps_ties: true }
-  expect choices(four_timers(), limits) == [Disturbance { timer: 0, kind: :overtaken_by(1) }]
+  expect choices(four_timers(), limits, _ => [])
+    == [Disturbance { timer: 0, kind: :overtaken_by(1) }]
 }
 
 test "the calendar is turned back to the step before" {
@@ -47,6 +50,6 @@ test "nothing is tried before a disturbance that the run already has" {
   ledger.note(Disturbance { timer: 2, kind: :jump_back(1s) })
   ledger.wait_until(8us)
   ledger.fire(2)
-  found = choices(ledger, Limits { run_for: 1s })
+  found = choices(ledger, Limits { run_for: 1s }, _ => [])
   expect not found.is_empty() and found.all(choice => choice.timer == 2)
 }

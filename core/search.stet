@@ -8,6 +8,7 @@ part search_terms
 
 import ./choices { choices, disturbs_every_firing, is_at_limit }
 import ./disturbances { Disturbance }
+import ./ledger { TimerId }
 import ./limits { Limits, is_within }
 import ./reports { Finding, Problem, Report }
 import ./runs { Program, Run, play }
@@ -204,7 +205,23 @@ fn next_choices<State: Owned + Copy, Label: Owned + Copy>(
   base = try attempt(program, limits, plan)
 
   // Nothing comes after a loop, and every one of its firings would be tried.
-  if base.was_cut_off() { [] } else { choices(base.ledger, limits) }
+  if base.was_cut_off() { return [] }
+  choices(base.ledger, limits, timer => due_times_if_late(program, limits, plan, timer))
+}
+
+// When each timer is due, if the plan goes on to hold this one back for as long as it may. A run
+// with less lateness is the same until that timer fires, so these include all that could pass it.
+fn due_times_if_late<State: Owned + Copy, Label: Owned + Copy>(
+  program: Program<State, Label>,
+  limits: Limits,
+  plan: [Disturbance],
+  timer: TimerId,
+) -> List<Duration> {
+  longest = Disturbance { timer, kind: :late(limits.max_lateness) }
+  run = attempt(program, limits, plan + [longest]) else return []
+
+  // A loop is reported anyway, and each of its deadlines would cost another run as long.
+  if run.was_cut_off() { [] } else { run.ledger.timers.map(other => other.due) }
 }
 
 fn smallest_finding<State: Owned + Copy, Label: Owned + Copy>(

@@ -126,6 +126,27 @@ test "a disturbed run that was cut off isn't disturbed further" {
   expect report.plans_tried == 2
 }
 
+// If its first timer is passed by the second, it ticks every microsecond for ever.
+fn race_if_passed(edit is_done: Bool, event: Event<Text>, edit clock: VirtualClock<Text>) {
+  match event {
+    :start => for (label, delay) in [("first", 1s), ("second", 1s + 1us)] {
+      clock.set(label, delay)
+    }
+    :fired("first", _) => is_done = true
+    :fired("second", _) if is_done => {}
+    :fired(_, _) => clock.set("tick", 1us)
+  }
+}
+
+test "lateness isn't aimed at each deadline of a loop that it starts" {
+  limits = Limits { ..calm, max_lateness: 1ms, max_firings: 500 }
+  report = awkward.explore(Program { start: false, step: race_if_passed }, limits, _ => true)
+  expect found(report) == [(:runaway, [at(0, :late(2us))])]
+
+  // Each timer gets the four powers of ten, and the first gets one size more, to pass the second.
+  expect report.plans_tried == 1 + 5 + 4
+}
+
 data Stopwatch { started: Moment = Moment.epoch(), measured: Duration = 0s }
 
 // It measures a second of work by the calendar.
@@ -199,4 +220,11 @@ test "a late timer is tried between timers that are only set because it's late" 
   program = Program { start: Payment {}, step: pay }
   report = awkward.explore(program, Limits { run_for: 10s }, payment => not payment.has_paid_twice)
   expect found(report) == [(:check_failed, [at(0, :late(35ms + 1us))])]
+}
+
+test "a timer is tried between those even if it takes a suspension to set them off" {
+  program = Program { start: Payment {}, step: pay }
+  limits = Limits { ..calm, max_lateness: 25ms, max_suspension: 22ms, max_disturbances: 2 }
+  report = awkward.explore(program, limits, payment => not payment.has_paid_twice)
+  expect found(report) == [(:check_failed, [at(0, :suspension(22ms)), at(0, :late(13ms + 1us))])]
 }

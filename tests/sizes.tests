@@ -17,8 +17,11 @@ fn is_tried(size: Duration, limit: Duration, edges: [Duration]) -> Bool {
     or (size < limit and ([1us, 10us, 100us].has(size) or edges.has(size) or edges.has(size - 1us)))
 }
 
-// What's tried on the firing at this position in the history.
-fn kinds_at(ledger: Ledger<Int>, position: Size) -> List<Kind> {
+// These stand for the deadlines of timers that are only set if this one is late.
+fn due_if_late(timer: TimerId) -> List<Duration> { [5us * timer, 3us * timer + 20us] }
+
+// What's tried on this timer, which fires at this position in the history.
+fn kinds_at(ledger: Ledger<Int>, position: Size, fired: TimerId) -> List<Kind> {
   now = ledger.history[position].at
   so_far = ledger.history[..=position].map(entry => entry.action)
   pending = ledger.timers.filter(timer => {
@@ -29,7 +32,8 @@ fn kinds_at(ledger: Ledger<Int>, position: Size) -> List<Kind> {
 
   step_before =
     ledger.history[..position].last_where(entry => entry.action is :fired(_))?.at else 0s
-  to_any = ledger.timers.filter(timer => timer.due > now).map(timer => timer.due - now)
+  due_times = ledger.timers.map(timer => timer.due) + due_if_late(fired)
+  to_any = due_times.filter(due => due > now).map(due => due - now)
   to_pending = pending.map(timer => timer.due - now)
 
   var kinds = pending.filter(timer => timer.due <= now).map(timer => Kind.overtaken_by(timer.id))
@@ -49,7 +53,7 @@ fn plain_choices(ledger: Ledger<Int>) -> List<Disturbance> {
   for position, entry in ledger.history {
     if entry.action is :disturbed(_) { found.clear() }
     :fired(timer) = entry.action else continue
-    found.append(kinds_at(ledger, position).map(kind => Disturbance { timer, kind }))
+    found.append(kinds_at(ledger, position, timer).map(kind => Disturbance { timer, kind }))
   }
 
   found
@@ -66,7 +70,7 @@ test "each firing is tried with just the sizes that are promised" (
   var plan = List<Disturbance>()
   for pick in picks {
     run = awkward.replay(program, limits, plan) catch _ { return }
-    (found, expected) = (choices(run.ledger, limits), plain_choices(run.ledger))
+    (found, expected) = (choices(run.ledger, limits, due_if_late), plain_choices(run.ledger))
     expect Set.of(found) == Set.of(expected) and found.size == expected.size
     plan.push(found.get(Int(pick) % max(found.size, 1)) else return)
   }
