@@ -228,3 +228,8 @@ test "a timer is tried between those even if it takes a suspension to set them o
   report = awkward.explore(program, limits, payment => not payment.has_paid_twice)
   expect found(report) == [(:check_failed, [at(0, :suspension(22ms)), at(0, :late(13ms + 1us))])]
 }
+
+test "a search with nothing to disturb doesn't take long over many timers" {
+  program = alarms(List.filled_by(200_000, n => ("alarm", 1us * n)))
+  expect awkward.explore(program, Limits { ..calm, swaps_ties: true }, _ => true).plans_tried == 1
+}
