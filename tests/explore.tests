@@ -229,7 +229,15 @@ test "a timer is tried between those even if it takes a suspension to set them o
   expect found(report) == [(:check_failed, [at(0, :suspension(22ms)), at(0, :late(13ms + 1us))])]
 }
 
-test "a search with nothing to disturb doesn't take long over many timers" {
-  program = alarms(List.filled_by(200_000, n => ("alarm", 1us * n)))
-  expect awkward.explore(program, Limits { ..calm, swaps_ties: true }, _ => true).plans_tried == 1
+// Each of these would take minutes if a firing cost as much as the timers that it has no use for.
+test "a search of few plans doesn't take long over many timers" {
+  (first, gap, swaps_ties, plans): (Duration, Duration, Bool, Int) = each(
+    (2s, 1us, true, 1),           // Nothing is tied.
+    (2s, 0s, false, 1),           // Everything is, but can't be swapped.
+    (1s, 1us, true, 2),           // There's one tie, with the extra timer.
+    (10s - 100ms, 1us, true, 1),  // Half of them outlast the run.
+  )
+
+  program = alarms(List.filled_by(200_000, n => ("alarm", first + gap * n)) + [("extra", 1s)])
+  expect awkward.explore(program, Limits { ..calm, swaps_ties }, _ => true).plans_tried == plans
 }
