@@ -1,6 +1,7 @@
 // Which disturbances are worth trying on a run. There are too many sizes to try them all, so it
 // picks those at which the order of events changes, and a spread of others.
 
+import sorted { SortedSet }
 import ./disturbances { Disturbance, Kind }
 import ./ledger { Ledger, TimerId }
 import ./limits { Limits }
@@ -18,7 +19,7 @@ pub fn choices<Label: Owned + Copy>(
 
   last_disturbed = ledger.history.find_last_where(entry => entry.action is :disturbed(_)) else -1
   due_times = ledger.timers.map(timer => timer.due).sorted()
-  var found = List<Disturbance>(), pending = Map<TimerId, Duration>(), previous_step = 0s
+  var found = List<Disturbance>(), pending = Agenda.new(), previous_step = 0s
   for position, entry in ledger.history {
     invariant every earlier in 0..position {
       if ledger.history[earlier].action is :fired(timer) and earlier > last_disturbed {
@@ -27,11 +28,11 @@ pub fn choices<Label: Owned + Copy>(
     }
 
     match entry.action {
-      :set(id) => pending[id] = ledger.timers[id].due
-      :canceled(id) => _ = pending.swap_remove(id)
+      :set(id) => _ = pending.add((ledger.timers[id].due, id))
+      :canceled(id) => _ = pending.remove((ledger.timers[id].due, id))
       :disturbed(_) => {}
       :fired(timer) => {
-        _ = pending.swap_remove(timer)
+        _ = pending.remove((ledger.timers[timer].due, timer))
         if position > last_disturbed {
           firing = Firing { timer, at: entry.at, previous_step }
           found.append(firing.choices(pending, due_times, due_times_if_late(timer), limits))
@@ -45,13 +46,21 @@ pub fn choices<Label: Owned + Copy>(
   found
 }
 
+// Pending timers by when they're due, so that a firing only looks at those that are within reach.
+type Agenda = SortedSet<(Duration, TimerId)>
+
+// Both ends are included.
+fn due_between(agenda: Agenda, first: Duration, last: Duration) -> List<(Duration, TimerId)> {
+  agenda.iter().at_least((first, 0)).less_than((last + 1us, 0)).map(((due, id)) => (due, id))
+}
+
 data Firing { timer: TimerId, at: Duration, previous_step: Duration }
 
-// `others` says when each other pending timer is due. `due_times` is for the whole run, and
-// `due_if_late` for the one in which this timer is held back.
+// `others` has the other pending timers. `due_times` is for the whole run, and `due_if_late` for
+// the one in which this timer is held back.
 fn Firing.choices(
   self,
-  others: Map<TimerId, Duration>,
+  others: Agenda,
   due_times: [Duration],
   due_if_late: [Duration],
   limits: Limits,
@@ -62,16 +71,15 @@ fn Firing.choices(
   first = due_times.partition_point(due => due <= @at)
   end = due_times.partition_point(due => due <= @at + limits.max_lateness)
   lateness = sizes(limits.max_lateness, (due_times[first..end] + due_if_late).map(due => due - @at))
-  suspensions = sizes(limits.max_suspension, others.map((_, due) => due - @at))
+  falling_due = due_between(others, @at + 1us, @at + limits.max_suspension)
+  suspensions = sizes(limits.max_suspension, falling_due.map(((due, _)) => due - @at))
 
   // Jumping back by this much makes the calendar read the same in two steps.
   jumps_back = sizes(limits.max_jump_back, [@at - @previous_step])
 
   var kinds = lateness.map(size => Kind.late(size))
   if limits.swaps_ties {
-    for other, due in others {
-      if due <= @at { kinds.push(:overtaken_by(other)) }
-    }
+    kinds.append(due_between(others, 0s, @at).map(((_, other)) => Kind.overtaken_by(other)))
   }
 
   kinds.append(suspensions.map(size => Kind.suspension(size)))
