@@ -92,6 +92,7 @@ These are proved for a step function that makes any calls to the clock in any or
 - Replaying a finding succeeds, and gives the problem that was reported, with the same timers pending.
 - A problem that shows on time is reported. So is one that a single lateness, suspension or jump causes when it's as large as its limit, at any timer that fires on time, unless the run on time was stalled or a runaway.
 - If any plan that the search lists causes a problem, at any depth, the report has that problem. That doesn't say which plans it's reported for.
+- `passed()` is true just when the report has no problem of any kind.
 
 ## What's checked at run time
 - A step can't get hold of a second clock, but the prover can't tell that of a step that it hasn't seen. So a run checks that its clock's count of firings, plan and limits are the ones that it had, and the proofs about a whole run rely on that.
@@ -102,4 +103,4 @@ These are proved for a step function that makes any calls to the clock in any or
 - **Which plans are tried,** against a search that replays every plan of up to three disturbances, on programs so small that no size is skipped. That covers swaps, combinations, that each distinct finding is reported once, and that a run that was cut off isn't disturbed further. The sizes below each limit are compared with a plain list of those promised above, and the places that a late timer reaches with a replay of every lateness.
 - **Shrinking.** Examples check that each disturbance in a plan is shrunk, and generated programs check that a finding goes away when its last one is a microsecond smaller. Bisection may not find the smallest size of all, if a problem comes and goes as the size grows.
 - **That a step can't copy its clock, make another or reach inside it,** even in a test. The compiler refuses those, and test/one_clock.sh tries each way.
-- **The words** of summaries and timelines, and the default limits, by examples.
+- **The words** of summaries and timelines, and the default limits, by examples. Generated programs check that a summary says "no problems" just when there are none.

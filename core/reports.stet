@@ -47,7 +47,12 @@ pub type Report<Label: Owned + Copy> {
 }
   claim every finding in @findings { is_within(@limits, finding.plan) }
 
-pub fn Report.passed(self) -> Bool { @findings.is_empty() }
+pub fn Report.passed(self) -> Bool {
+  // The search's claims say which problems a report has. This carries them to its verdict.
+  claim result == every problem: Problem { not @has(problem) }
+
+  @findings.is_empty()
+}
 
 pub fn Report.has(self, problem: Problem) -> Bool {
   @findings.any(finding => finding.problem == problem)

@@ -105,6 +105,8 @@ test "the search finds just what trying every plan finds" (
   found = report.findings.map(finding => (finding.problem, finding.plan))
   expect report.plans_tried == expected.plans_tried
   expect found.all(failure => expected.failures.has(failure))
+  expect report.passed() == expected.failures.is_empty()
+  expect (report.summary() == "no problems") == expected.failures.is_empty()
 
   // Plans that differ only in their sizes are reported once.
   expect found.map(without_sizes).sorted()

@@ -1,4 +1,4 @@
-import awkward { BadPlan, Limits }
+import awkward { BadPlan, Limits, Problem, Program }
 import ./programs { alarms, at, request, ticker }
 import ./scripts { scripted }
 
@@ -16,6 +16,20 @@ test "a summary gives the smallest finding of a sort, and the plan that replays 
     `  To replay it: [Disturbance { timer: 1, kind: :late(1.001ms) }]`,
     "  And 1 more like it, at other timers.",
   ]
+}
+
+test "any one problem that shows on time fails the report, and is in its summary" {
+  (program, verdict, problem): (Program<Int, Text>, Bool, Problem) = each(
+    (Program { ..ticker(1s), runs_forever: true }, false, :check_failed),
+    (ticker(1s), true, :left_running),
+    (ticker(0s), true, :stalled),
+    (ticker(1us), true, :runaway),
+  )
+
+  limits = Limits { ..calm, max_immediate_firings: 5, max_firings: 20 }
+  report = awkward.explore(program, limits, _ => verdict)
+  expect report.findings.map(finding => finding.problem) == [problem] and not report.passed()
+  expect report.summary() == "1 finding from 1 plan:\n- {report.findings[0].describe()}"
 }
 
 test "a finding with two disturbances gives them in order" {
