@@ -43,6 +43,11 @@ test "a plan that's out of order is refused" {
   expect diary([at(3, :late(1ms)), missed]) fails :never_happened(Disturbance { timer: 0, .. })
 }
 
+test "a refusal names the first disturbance that never happened" {
+  plan = [at(0, :late(1ms)), at(99, :late(1ms)), at(3, :late(1ms))]
+  expect diary(plan) fails :never_happened(Disturbance { timer: 99, .. })
+}
+
 fn read_clocks(
   edit readings: List<(Duration, Moment)>,
   event: Event<Text>,

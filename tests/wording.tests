@@ -101,6 +101,15 @@ test "a summary keeps problems and kinds apart" {
   ]
 }
 
+test "a swap doesn't hide a lateness in a summary, though it has no size" {
+  limits = Limits { ..calm, max_lateness: 1us, swaps_ties: true }
+  report = awkward.explore(alarms([("a", 1s), ("b", 1s)]), limits, diary => diary[0].0 == "a")
+  expect report.summary().lines().filter(line => line.starts_with("-")) == [
+    "- If a (#0, deadline 1s) is 0.001ms late, the check fails.",
+    "- If b (#1, deadline 1s) wins a tie with a (#0, deadline 1s), the check fails.",
+  ]
+}
+
 test "a summary gives the whole of the plan that's smallest in total" {
   program = alarms([("a", 1s), ("b", 2s), ("c", 3s)])
   limits = Limits { ..calm, max_lateness: 50ms, max_disturbances: 2 }
