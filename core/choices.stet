@@ -1,7 +1,7 @@
 // Which disturbances are worth trying on a run. There are too many sizes to try them all, so it
 // picks those at which the order of events changes, and a spread of others.
 
-import sorted { SortedSet }
+import sorted { SortedMap }
 import ./disturbances { Disturbance, Kind }
 import ./ledger { Ledger, TimerId }
 import ./limits { Limits }
@@ -28,7 +28,7 @@ pub fn choices<Label: Owned + Copy>(
     }
 
     match entry.action {
-      :set(id) => _ = pending.add((ledger.timers[id].due, id))
+      :set(id) => _ = pending.put((ledger.timers[id].due, id), ())
       :canceled(id) => _ = pending.remove((ledger.timers[id].due, id))
       :disturbed(_) => {}
       :fired(timer) => {
@@ -47,11 +47,11 @@ pub fn choices<Label: Owned + Copy>(
 }
 
 // Pending timers by when they're due, so that a firing only looks at those that are within reach.
-type Agenda = SortedSet<(Duration, TimerId)>
+type Agenda = SortedMap<(Duration, TimerId), ()>
 
 // Both ends are included.
 fn due_between(agenda: Agenda, first: Duration, last: Duration) -> List<(Duration, TimerId)> {
-  agenda.iter().at_least((first, 0)).less_than((last + 1us, 0)).map(((due, id)) => (due, id))
+  agenda.iter().at_least((first, 0)).less_than((last + 1us, 0)).map((timer, _) => timer)
 }
 
 data Firing { timer: TimerId, at: Duration, previous_step: Duration }
