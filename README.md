@@ -48,7 +48,7 @@ A *plan* is the list of disturbances in one run. demo/main.stet is a whole progr
 | `clock.elapsed()`, `clock.now()` | Read elapsed time, which timers follow, and the calendar, which can jump. |
 | `clock.finish()` | Says that the program is done, and ends the run. |
 
-A timer that's pending when a run ends is reported as left running. For a service, say `runs_forever: true` in the `Program`, and that only counts after `finish`. To check a rule at every step, have the step record any breach in its state.
+A timer that's pending when a run ends is reported as left running. For a service, say `runs_forever: true` in the `Program`, and that only counts after `finish`. To check a rule at every step, have the step record any breach in its state. A panic would end the search without saying which disturbance caused it.
 
 ## Limits
 | Field | Default | What it limits |
@@ -65,12 +65,12 @@ A timer that's pending when a run ends is reported as left running. For a servic
 `starts_at` sets the calendar, which otherwise starts at 2000-01-01. To turn on just some kinds, write `Limits { ..Limits.calm(10s), max_lateness: 5ms }`.
 
 ## What the search covers
-It disturbs every firing, but **it samples the sizes, so "no problems" isn't a proof.** It tries each limit, the powers of ten below it, the delays that reach or just pass another timer's deadline, and the jump back to the step before. Those deadlines include the ones that are only set because a timer is late, such as a retry's, so a late timer is tried in every place among the others that it can reach. It then shrinks what fails by bisection, to the microsecond. A failure that needs some other narrow range of sizes can be missed.
+It disturbs every firing, but **it samples the sizes, so "no problems" isn't a proof.** It tries each limit, the powers of ten below it, the delays that reach or just pass another timer's deadline, and the jump back to the step before. Those deadlines include the ones that are only set because a timer is late, such as a retry's, so a late timer is tried in every place among the others that it can reach, unless its longest lateness gets the run cut off, which is reported. It then shrinks what fails by bisection, to the microsecond. A failure that needs some other narrow range of sizes can be missed, such as a suspension before a request that makes its reply land between two other timers.
 
 Each plan is a whole run, and there are about 40 plans for each firing, or more when many timers are pending. With a trivial step, 1,000 firings took under a second, 5,000 took 22 s, and 500 timers that were all pending at once took 5 s. Each extra disturbance multiplies the cost: with two, 30 firings take about as long as 1,000 do with one.
 
 ## What's proved
-These are proved for a step function that makes any calls to the clock in any order (proved.stet). They're about calls that return, so they say nothing once a step or a check panics.
+These are proved for a step function that makes any calls to the clock in any order, and a check that can give any verdict after any number of steps (proved.stet). They're about calls that return, so they say nothing once a step or a check panics.
 
 **Timers**
 - No timer fires before its deadline, and in an undisturbed run each one that fires does so exactly at its deadline.
@@ -80,7 +80,7 @@ These are proved for a step function that makes any calls to the clock in any or
 - Every timer that was set stays in the ledger as fired, canceled or pending, and `pending()` lists just the pending ones. The history has each setting, firing and canceling once, and each disturbance in order.
 
 **Disturbances**
-- Every reported plan is within your limits, and has no disturbance twice on one timer. `replay` says that a plan is beyond the limits just when it is.
+- Every reported plan is within your limits, and has no disturbance twice on one timer. `replay` says that a plan is beyond the limits just when it is. When it says that a disturbance never happened is only tested.
 - A timer that fires is late by the lateness that it was given, and beyond that by no more than the run's suspensions. So it's never later than `max_lateness`, plus `max_suspension` for each suspension in the run, and no timer is left waiting longer.
 - The calendar reads its start, plus elapsed time, plus the jumps so far. So it's never off by more than one limit for each jump in that direction.
 
@@ -90,7 +90,7 @@ These are proved for a step function that makes any calls to the clock in any or
 
 **The search**
 - Replaying a finding succeeds, and gives the problem that was reported, with the same timers pending.
-- A problem that shows on time is reported. So is one that a single lateness, suspension or jump causes when it's as large as its limit, at any timer that fires on time, unless the run on time was stalled or a runaway.
+- A problem that shows on time is reported. So is one that a single lateness, suspension or jump causes when it's as large as its limit, at any timer that fires on time, unless the run on time was stalled or a runaway. That's for a disturbance that `replay` accepts, and it's only tested that it accepts each one that can happen.
 - If any plan that the search lists causes a problem, at any depth, the report has that problem. That doesn't say which plans it's reported for.
 - `passed()` is true just when the report has no problem of any kind.
 

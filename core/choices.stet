@@ -1,5 +1,5 @@
 // Which disturbances are worth trying on a run. There are too many sizes to try them all, so it
-// picks those at which the order of events changes, and a spread of others.
+// picks those that reach another timer's deadline, and a spread of others.
 
 import sorted { SortedMap }
 import ./disturbances { Disturbance, Kind }
@@ -47,6 +47,7 @@ pub fn choices<Label: Owned + Copy>(
 }
 
 // Pending timers by when they're due, so that a firing only looks at those that are within reach.
+// It isn't a SortedSet, since a loop over one of those isn't proved to end.
 type Agenda = SortedMap<(Duration, TimerId), ()>
 
 // Both ends are included.
