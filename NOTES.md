@@ -1,12 +1,7 @@
 # Notes
 
 ## Open questions about the spec
-- **When is a timer "left running"?** A service's heartbeat is meant to run for ever, and a request's timeout isn't. Here any timer that's pending when a run ends is reported, unless the user says that the program runs for ever. So a service that leaks a timer when its heartbeat is late gets "no problems". The alternative is to have the user say which labels may stay pending.
-- **Do the limits apply to each disturbance, or to their total?** Here they apply to each one, and another limit says how many a run may have. So two jumps in one run can move the calendar twice as far as one, and two suspensions can come with no step between them.
-- **Are timers that became overdue during a suspension tied?** Here they are, since they all fire at the same instant. They keep the order of their deadlines unless a swap reorders them.
-- **Should one problem hide another of its kind?** Here, once a problem is found, plans with more disturbances don't report it. So a timer that's left running on time hides a different one that lateness leaves, until the first is mended. The alternative is to tell them apart by their labels.
-- **Is a panic a finding?** Here a panic in the user's step or check ends the search, and nothing says which disturbance caused it. The alternative is to isolate each run, and report a panic as a fifth kind of problem.
-- **How hard should the search look for a narrow range of sizes?** Here a delay is aimed so that the disturbed timer meets other deadlines, but not so that the timers it goes on to set do. Aiming those too would multiply the plans by their number.
+None.
 
 ## Rules that must always hold
 1. No timer fires before its deadline.
@@ -18,6 +13,9 @@
 7. A run always ends, even if my timers never let time advance.
 8. My step is told of every timer that fires, and of no other.
 9. The search never keeps quiet about a problem that one of its plans causes.
+10. When my service gives a list of the timers that it expects and runs out of time, each pending timer is either excused by an entry of its own or counts as left running, and never both.
+11. When I replay a finding, the same timers are left running.
+12. A program that gives no list needs nothing more of its labels or its state, and lists have no effect on its report.
 
 ## Other rules
 - Time is counted in microseconds, and stands still during a step.
@@ -27,6 +25,14 @@
 - A late timer can be caught in a suspension too, and is then later than `max_lateness`.
 - The count of immediate firings starts afresh whenever time elapses, even by lateness or a suspension. A jump in the calendar doesn't restart it.
 - A program that runs for ever is checked when its time runs out.
+- A service's list is worked out from that run's final state. Each entry excuses one pending timer with an equal label, and those that were set first are excused. Any other is left running. A spare entry isn't a problem, and an empty list excuses nothing.
+- The list only counts when a program that runs for ever runs out of time. With no list, nothing is then left running. After `finish`, and in any other program, every pending timer is.
+- A finding's `pending` has every pending timer. Its sentence about timers left running names and counts only those that weren't excused.
+- Limits apply to each disturbance, not to their total. So several suspensions with no step between them can together last longer than `max_suspension`.
+- Timers that became overdue in a suspension are tied. They keep the order of their deadlines unless a swap reorders them.
+- A problem hides others of its kind that need more disturbances, until it's mended. An excused timer is no problem, so it hides nothing.
+- A panic ends the search, and isn't a finding. The package needs no grants.
+- Sizes are sampled. A delay is aimed so that the disturbed timer meets other deadlines, but not so that the timers it goes on to set do.
 - A check that fails on time is reported just once, and the search goes on for the other problems.
 - A run that's stalled or a runaway isn't checked or disturbed further. If that happens on time, there's no search. If it happens when a timer is as late as it may be, smaller sizes aren't aimed at that run's deadlines.
 - Plans that cause the same problem and differ only in their sizes are reported once. A summary shows the smallest finding for each problem and sequence of kinds, and counts the rest.
