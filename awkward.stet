@@ -7,6 +7,7 @@ import ./core/choices { is_at_limit }
 import ./core/clock
 import ./core/disturbances
 import ./core/effects { delays_are_limited, is_lateness_within }
+import ./core/excuses
 import ./core/ledger
 import ./core/limits { is_within }
 import ./core/reports
@@ -15,6 +16,7 @@ import ./core/search { has_problem }
 
 // What you write.
 pub type Program<State, Label> = runs.Program<State, Label>
+pub type Expectation<State, Label> = excuses.Expectation<State, Label>
 pub type Event<Label> = clock.Event<Label>
 pub type VirtualClock<Label> = clock.VirtualClock<Label>
 pub type TimerId = ledger.TimerId

@@ -1,14 +1,15 @@
 // What a search found.
 
 import ./disturbances { Disturbance }
+import ./excuses { unexcused }
 import ./ledger { Timer }
 import ./limits { Limits, is_within }
-import ./runs { Run }
+import ./runs { Program, Run }
 import ./wording
 
 pub type Problem =
   | check_failed  // The check was false of the final state.
-  | left_running  // Timers were still pending when the program should have been done.
+  | left_running  // The run ended with timers pending that shouldn't have been.
   | stalled       // Timers kept firing, and time didn't advance.
   | runaway       // Time advanced, but the run reached max_firings.
 
@@ -20,10 +21,13 @@ pub data Finding<Label: Owned + Copy> {
   disturbed: List<Timer<Label>>,
   // The timers that were pending when that run ended.
   pending: List<Timer<Label>>,
+  // Those of them that a service's list excused.
+  excused: List<Timer<Label>> = [],
 }
 
 internal fn Finding.of<State: Owned + Copy, Label: Owned + Copy>(
   problem: Problem,
+  program: Program<State, Label>,
   run: Run<State, Label>,
 ) -> Finding<Label> {
   claim result.problem == problem and result.plan == run.plan
@@ -33,7 +37,18 @@ internal fn Finding.of<State: Owned + Copy, Label: Owned + Copy>(
     one.timer == timer.id or one.kind == :overtaken_by(timer.id)
   }))
 
-  Finding { problem, plan: run.plan, disturbed, pending: run.pending() }
+  Finding {
+    problem,
+    plan: run.plan,
+    disturbed,
+    pending: run.pending(),
+    excused: program.excused(run),
+  }
+}
+
+// The pending timers that weren't excused. It's empty if the finding is of another problem.
+pub fn Finding.left_running(self) -> List<Timer<Label>> {
+  if @problem == :left_running { unexcused(@pending, @excused) } else { [] }
 }
 
 // One sentence that gives the cause and its effect.

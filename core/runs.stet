@@ -3,6 +3,7 @@
 import ./clock { Ending, Event, VirtualClock }
 import ./disturbances { Disturbance }
 import ./effects { added_time, is_delayed_by }
+import ./excuses { Expectation, unexcused }
 import ./ledger { Entry, Ledger, Timer }
 import ./limits { Limits, is_within }
 import ./wording
@@ -13,8 +14,39 @@ pub data Program<State: Owned + Copy, Label: Owned + Copy> {
   start: State,
   // This is called with `:start`, and then once for each timer that fires.
   step: fn(edit State, Event<Label>, edit VirtualClock<Label>),
-  // Say this of a service, so that its timers only count as left running once it calls `finish`.
+  // Say this of a service, which may have timers pending when its time runs out. Unless it lists
+  // them with `expecting`, its leaks go unseen.
   runs_forever: Bool = false,
+  // `expecting` sets this.
+  expectation: Expectation<State, Label>? = none,
+}
+
+// Returns the program with a list of the timers that it expects to have pending, which is worked
+// out from each run's final state. Each entry excuses one timer with an equal label, starting with
+// the first that was set. It only counts when a program that runs for ever runs out of time.
+pub fn Program.expecting<State: Owned + Copy, Label: Owned + Copy + Equal>(
+  self,
+  take labels_for: fn(State) -> List<Label>,
+) -> Program<State, Label> {
+  Program { ..self, expectation: Expectation.new(labels_for) }
+}
+
+// The timers that this run of the program shouldn't have left pending.
+pub fn Program.left_running(self, run: Run<State, Label>) -> List<Timer<Label>> {
+  is_judged = match run.ending {
+    :stalled | :out_of_firings => false
+    :idle | :finished => true
+    :out_of_time => not @runs_forever or @expectation is not none
+  }
+
+  if is_judged { unexcused(run.pending(), @excused(run)) } else { [] }
+}
+
+// The pending timers of this run that the program's list excuses.
+internal fn Program.excused(self, run: Run<State, Label>) -> List<Timer<Label>> {
+  if not @runs_forever or run.ending != :out_of_time { return [] }
+  expectation = @expectation else return []
+  expectation.excused(run.state, run.pending())
 }
 
 pub type Run<State: Owned + Copy, Label: Owned + Copy> {

@@ -43,7 +43,7 @@ pub fn explore<State: Owned + Copy, Label: Owned + Copy>(
     invariant every i in 0..done { is_reported(report.findings, found[i]) }
 
     // allow(slow-guard): it loops over one plan, once for each finding.
-    report.add(Finding.of(problem, on_time))
+    report.add(Finding.of(problem, program, on_time))
   }
 
   // Each round covers the plans with one more disturbance, starting from the empty one.
@@ -239,6 +239,7 @@ fn smallest_finding<State: Owned + Copy, Label: Owned + Copy>(
   smallest = shrink(program, limits, check, problem, plan)
   Finding.of(
     problem,
+    program,
     attempt(program, limits, smallest) else panic("a plan that has run can run again"),
   )
 }
@@ -305,15 +306,14 @@ fn problems<State: Owned + Copy, Label: Owned + Copy>(
   }
 
   // A run that was cut off has no final state to judge.
-  should_be_done = match run.ending {
+  match run.ending {
     :stalled => return [:stalled]
     :out_of_firings => return [:runaway]
-    :idle | :finished => true
-    :out_of_time => not program.runs_forever
+    :idle | :finished | :out_of_time => {}
   }
 
   var found = List<Problem>()
   if not check(run.state) { found.push(:check_failed) }
-  if should_be_done and not run.pending().is_empty() { found.push(:left_running) }
+  if not program.left_running(run).is_empty() { found.push(:left_running) }
   found
 }

@@ -56,7 +56,7 @@ pub fn describe<Label: Owned + Copy + Shown>(finding: Finding<Label>) -> Text {
   pending = list_timers(finding.pending)
   effect: Text = match finding.problem {
     :check_failed => "the check fails"
-    :left_running => "timers are left running: {pending}"
+    :left_running => "timers are left running: {list_timers(finding.left_running())}"
     :stalled => "timers keep firing past max_immediate_firings, and time doesn't advance: {pending}"
     :runaway => "timers keep firing past max_firings: {pending}"
   }
