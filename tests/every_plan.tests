@@ -1,6 +1,6 @@
 // Compares the search with one that replays every plan there is. No limit here is over two
 // microseconds, so the real search has no size to skip, and the two have to agree exactly.
-import awkward { Disturbance, Kind, Limits, Problem, Program, Run }
+import awkward { Disturbance, Kind, Limits, Problem, Program, Run, Timer }
 import ./scripts { Request, Script, Seen, Small, scripted }
 
 type Plan = List<Disturbance>
@@ -15,17 +15,37 @@ fn is_lucky(seen: Seen, odds: Int) -> Bool {
   mixed % odds != 0
 }
 
-fn problems_of(run: Run<Seen, Int>, runs_forever: Bool, odds: Int) -> List<Problem> {
+// With so few labels, timers often share one.
+const label_count = 2
+
+// A list that changes with the last timer to fire.
+fn expected_labels(seen: Seen, list: [Small]) -> List<Int> {
+  shift = if seen.readings.last() is some((id, _, _)) { id } else { 0 }
+  list.map(entry => (entry + shift) % label_count)
+}
+
+fn left_running(run: Run<Seen, Int>, runs_forever: Bool, list: List<Small>?) -> List<Timer<Int>> {
+  var left = run.ledger.timers.filter(timer => timer.status == :pending)
+  if not runs_forever or run.ending == :finished { return left }
+  for label in expected_labels(run.state, list else return []) {
+    if left.find_where(timer => timer.label == label) is some(first) { left.remove(first) }
+  }
+
+  left
+}
+
+fn problems_of(
+  run: Run<Seen, Int>,
+  runs_forever: Bool,
+  list: List<Small>?,
+  odds: Int,
+) -> List<Problem> {
   if run.ending == :stalled { return [:stalled] }
   if run.ending == :out_of_firings { return [:runaway] }
 
   var found = List<Problem>()
   if not is_lucky(run.state, odds) { found.push(:check_failed) }
-  is_excused = runs_forever and run.ending != :finished
-  if run.ledger.timers.any(timer => timer.status == :pending) and not is_excused {
-    found.push(:left_running)
-  }
-
+  if not left_running(run, runs_forever, list).is_empty() { found.push(:left_running) }
   found
 }
 
@@ -46,7 +66,12 @@ fn every_disturbance(timer_count: Size) -> List<Disturbance> {
 
 data Outcome { failures: List<(Problem, Plan)> = [], plans_tried: Size = 0 }
 
-fn try_every_plan(program: Program<Seen, Int>, limits: Limits, odds: Int) -> Outcome {
+fn try_every_plan(
+  program: Program<Seen, Int>,
+  limits: Limits,
+  list: List<Small>?,
+  odds: Int,
+) -> Outcome {
   var outcome = Outcome {}, plans: List<Plan> = [[]]
   for length in 0..=limits.max_disturbances {
     known = Set.of(outcome.failures.map(failure => failure.0))
@@ -54,7 +79,7 @@ fn try_every_plan(program: Program<Seen, Int>, limits: Limits, odds: Int) -> Out
     for plan in plans {
       run = awkward.replay(program, limits, plan) catch _ { continue }
       outcome.plans_tried += 1
-      for problem in problems_of(run, program.runs_forever, odds) {
+      for problem in problems_of(run, program.runs_forever, list, odds) {
         if not known.has(problem) { outcome.failures.push((problem, plan)) }
       }
 
@@ -80,14 +105,16 @@ test "the search finds just what trying every plan finds" (
   largest: [Largest; 4],
   swaps_ties: Bool,
   runs_forever: Bool,
+  list: List<Small>?,
   rarity: Small,
   spare_firings: Small,
 ) {
   set_time_limit(120s)
   script: Script = [first.map(delay => Request.set(delay))] + rest.map(one => [one].list())
-  program = Program { ..scripted(script, unit: 1us), runs_forever }
+  plain = Program { ..scripted(script, 1us, label_count), runs_forever }
+  program = if list is some(entries) { plain.expecting(expected_labels(_, entries)) } else { plain }
   limits = Limits {
-    run_for: 5us,
+    run_for: each(2us, 5us),  // The shorter run ends with more timers pending.
     max_lateness: 1us * largest[0],
     swaps_ties,
     max_suspension: 1us * largest[1],
@@ -100,13 +127,21 @@ test "the search finds just what trying every plan finds" (
 
   // A rare failure often takes two disturbances.
   odds = 7 + 20 * rarity
-  expected = try_every_plan(program, limits, odds)
+  expected = try_every_plan(program, limits, list, odds)
   report = awkward.explore(program, limits, seen => is_lucky(seen, odds))
   found = report.findings.map(finding => (finding.problem, finding.plan))
   expect report.plans_tried == expected.plans_tried
   expect found.all(failure => expected.failures.has(failure))
   expect report.passed() == expected.failures.is_empty()
   expect (report.summary() == "no problems") == expected.failures.is_empty()
+
+  for finding in report.findings.filter(one => one.problem == :left_running) {
+    replayed = awkward.replay(program, limits, finding.plan)
+    expect finding.left_running() == left_running(replayed, runs_forever, list)
+    expect finding.left_running() == program.left_running(replayed)
+    expect (finding.excused + finding.left_running()).sorted_by(timer => timer.id)
+      == finding.pending
+  }
 
   // Plans that differ only in their sizes are reported once.
   expect found.map(without_sizes).sorted()

@@ -11,9 +11,13 @@ pub type Script = List<List<Request>>
 // What the program has seen. A reading is a timer's id, the elapsed time and the calendar.
 pub data Seen { timers_set: Size = 0, readings: List<(Int, Duration, Moment)> = [] }
 
-// The script's delays are counted in this unit.
-pub fn scripted(script: Script, unit: Duration) -> Program<Seen, Int> {
-  Program { start: Seen {}, step: follow(_, _, _, script, unit) }
+// The script's delays are counted in this unit. A timer's label is its id, modulo `label_count`.
+pub fn scripted(
+  script: Script,
+  unit: Duration,
+  label_count: Int = Int.max_value(),
+) -> Program<Seen, Int> {
+  Program { start: Seen {}, step: follow(_, _, _, script, unit, label_count) }
 }
 
 fn follow(
@@ -22,16 +26,18 @@ fn follow(
   edit clock: VirtualClock<Int>,
   script: Script,
   unit: Duration,
+  label_count: Int,
 ) {
   if event is :fired(label, id) {
-    if label != id { panic("a timer fired with another's label") }
+    if label != id % label_count { panic("a timer fired with another's label") }
     seen.readings.push((id, clock.elapsed(), clock.now()))
   }
 
   for request in script.get(seen.readings.size) else return {
+    label = seen.timers_set % label_count
     match request {
-      :set(delay) => seen.timers_set = clock.set(seen.timers_set, unit * delay) + 1
-      :set_in_past => seen.timers_set = clock.set(seen.timers_set, -unit) + 1
+      :set(delay) => seen.timers_set = clock.set(label, unit * delay) + 1
+      :set_in_past => seen.timers_set = clock.set(label, -unit) + 1
       :cancel(id) => if id < seen.timers_set { clock.cancel(id) }
       :finish => clock.finish()
     }

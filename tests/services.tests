@@ -181,3 +181,11 @@ test "a program with no list needs no labels that can be compared, and can be co
   expect program != forever
   expect "{program}".starts_with(`Program { start: 0, step: start_job, runs_forever: false`)
 }
+
+// This would take minutes if each timer looked through the whole list.
+test "a list in the order in which its timers were set doesn't take long" {
+  labels: List<Text> = List.filled_by(200_000, n => "timeout {n}")
+  program = service(alarms(labels.map(label => (label, 1h)) + [("leak", 1h)]), labels)
+  report = awkward.explore(program, limits, _ => true)
+  expect report.findings.map(finding => names(finding.left_running())) == ["leak #200000"]
+}
