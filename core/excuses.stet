@@ -43,9 +43,10 @@ fn excuse<Label: Owned + Copy + Equal>(
 }
 
 internal fn unexcused<Label: Owned + Copy>(
-  pending: [Timer<Label>],
+  take pending: List<Timer<Label>>,
   excused: [Timer<Label>],
 ) -> List<Timer<Label>> {
+  if excused.is_empty() { return pending }
   ids = Set.of(excused.map(timer => timer.id))
   pending.filter(timer => not ids.has(timer.id))
 }
