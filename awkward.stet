@@ -50,11 +50,14 @@ pub fn explore<State: Owned + Copy, Label: Owned + Copy>(
 ) -> Report<Label> {
   claim result.limits == limits
 
-  // Replaying a finding gives the problem that it reports, with the same timers pending.
+  // Replaying a finding gives the problem that it reports, with the same timers pending, and
+  // the same ones left running.
   claim every finding in result.findings {
     replay(program, limits, finding.plan) returns replayed
       and has_problem(program, replayed, check, finding.problem)
       and identical(finding.pending, replayed.pending())
+      and (finding.problem != :left_running
+        or identical(finding.left_running(), program.left_running(replayed)))
   }
 
   // A problem isn't missed if it shows on time, or if it takes just one lateness, suspension or

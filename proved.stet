@@ -1,14 +1,15 @@
 // This file is only here for its proofs. Generic code is proved for the programs that it's given,
 // so this gives it one that can ask anything of the clock, in any order, and end with any verdict.
-import ./awkward { Disturbance, Event, Limits, Program, Report, Run, TimerId, VirtualClock }
+import ./awkward { Disturbance, Event, Limits, Program, Report, Run, Timer, TimerId, VirtualClock }
 import ./core/clock { ledger_of }
+import ./core/excuses { first_of_each, without }
 import ./core/limits { is_within }
 import ./core/runs { is_latest_news, tell }
 
 pub type Request = set(Text, Duration) | cancel(TimerId) | read_calendar | finish
 
 // Each step takes one list of requests from the script.
-pub data Puppet { script: List<List<Request>>, passes: List<Bool> }
+pub data Puppet { script: List<List<Request>>, passes: List<Bool>, lists: List<List<Text>> }
 
 fn obey(edit puppet: Puppet, _event: Event<Text>, edit clock: VirtualClock<Text>) {
   for request in puppet.script.pop() else return {
@@ -48,9 +49,32 @@ pub fn replay_any(start: Puppet, limits: Limits, plan: [Disturbance]) -> Run<Pup
   awkward.replay(Program { start, step: obey }, limits, plan)
 }
 
-pub fn explore_any(start: Puppet, limits: Limits, runs_forever: Bool) -> Report<Text> {
+// The list can be anything, and can change with each step.
+fn expected(puppet: Puppet) -> List<Text> { puppet.lists.get(puppet.script.size) else [] }
+
+// This follows a list from `expecting` to the timers that are left running.
+pub fn judge_any(start: Puppet, runs_forever: Bool, run: Run<Puppet, Text>) -> List<Timer<Text>> {
+  spec pending = run.ledger.timers.filter(timer => timer.status is :pending)
+  claim if run.ending is :stalled | :out_of_firings {
+    result.is_empty()
+  } else if runs_forever and run.ending is :out_of_time {
+    identical(result, without(pending, first_of_each(pending, expected(run.state))))
+  } else {
+    identical(result, pending)
+  }
+
+  Program { start, step: obey, runs_forever }.expecting(expected).left_running(run)
+}
+
+pub fn explore_any(
+  start: Puppet,
+  limits: Limits,
+  runs_forever: Bool,
+  has_list: Bool,
+) -> Report<Text> {
   claim every finding in result.findings { is_within(limits, finding.plan) }
 
-  program = Program { start, step: obey, runs_forever }
+  plain = Program { start, step: obey, runs_forever }
+  program = if has_list { plain.expecting(expected) } else { plain }
   awkward.explore(program, limits, puppet => puppet.passes.get(puppet.script.size) == true)
 }

@@ -31,9 +31,24 @@ fn excuse<Label: Owned + Copy + Equal>(
   pending: [Timer<Label>],
   entries: [Label],
 ) -> List<Timer<Label>> {
+  claim identical(result, first_of_each(pending, entries))
+
+  // No entry is used twice, and none is wasted while a timer with its label goes without.
+  claim every label: Label {
+    times_labeled(result, label) == min(times_labeled(pending, label), times_listed(entries, label))
+  }
+
   // These are kept backward, so that a list in the timers' own order is used up from the cheap end.
   var unused = entries.reversed(), excused = List<Timer<Label>>()
-  for timer in pending {
+  for done, timer in pending {
+    invariant identical(excused, first_of_each(pending[..done], entries))
+    invariant every label: Label {
+      times_labeled(excused, label)
+          == min(times_labeled(pending[..done], label), times_listed(entries, label))
+        and times_listed(unused, label)
+          == times_listed(entries, label) - times_labeled(excused, label)
+    }
+
     position = unused.find_last_where(label => label == timer.label) else continue
     unused.remove(position)
     excused.push(timer)
@@ -46,7 +61,43 @@ internal fn unexcused<Label: Owned + Copy>(
   take pending: List<Timer<Label>>,
   excused: [Timer<Label>],
 ) -> List<Timer<Label>> {
+  claim identical(result, without(old pending, excused))
+
   if excused.is_empty() { return pending }
   ids = Set.of(excused.map(timer => timer.id))
   pending.filter(timer => not ids.has(timer.id))
+}
+
+// The timers that come after fewer with their label than the list has entries for it. This shares
+// no code with `excuse`.
+pub spec fn first_of_each<Label: Owned + Copy + Equal>(
+  timers: [Timer<Label>],
+  entries: [Label],
+) -> [Timer<Label>] {
+  last = timers.last() else return []
+  earlier = timers[..timers.size - 1]
+  has_entry = times_labeled(earlier, last.label) < times_listed(entries, last.label)
+  first_of_each(earlier, entries) + if has_entry { [last] } else { [] }
+}
+
+pub spec fn without<Label: Owned + Copy>(
+  timers: [Timer<Label>],
+  others: [Timer<Label>],
+) -> [Timer<Label>] {
+  timers.filter(timer => not is_among(timer, others))
+}
+
+pub spec fn is_among<Label: Owned + Copy>(timer: Timer<Label>, timers: [Timer<Label>]) -> Bool {
+  timers.map(other => other.id).has(timer.id)
+}
+
+pub spec fn times_labeled<Label: Owned + Copy + Equal>(
+  timers: [Timer<Label>],
+  label: Label,
+) -> Int {
+  timers.count(timer => timer.label == label)
+}
+
+pub spec fn times_listed<Label: Owned + Copy + Equal>(entries: [Label], label: Label) -> Int {
+  entries.count(entry => entry == label)
 }

@@ -32,6 +32,7 @@ internal fn Finding.of<State: Owned + Copy, Label: Owned + Copy>(
 ) -> Finding<Label> {
   claim result.problem == problem and result.plan == run.plan
   claim identical(result.pending, run.ledger.timers.filter(timer => timer.status is :pending))
+  claim identical(result.excused, program.excused(run))
 
   disturbed = run.ledger.timers.filter(timer => run.plan.any(one => {
     one.timer == timer.id or one.kind == :overtaken_by(timer.id)

@@ -44,6 +44,9 @@ pub fn Program.left_running(self, run: Run<State, Label>) -> List<Timer<Label>> 
 
 // The pending timers of this run that the program's list excuses.
 internal fn Program.excused(self, run: Run<State, Label>) -> List<Timer<Label>> {
+  claim result.is_empty()
+    or (@runs_forever and @expectation is not none and run.ending is :out_of_time)
+
   if not @runs_forever or run.ending != :out_of_time { return [] }
   expectation = @expectation else return []
   expectation.excused(run.state, run.pending())

@@ -8,6 +8,7 @@ part search_terms
 
 import ./choices { choices, disturbs_every_firing, is_at_limit }
 import ./disturbances { Disturbance }
+import ./excuses { is_among }
 import ./ledger { TimerId }
 import ./limits { Limits, is_within }
 import ./reports { Finding, Problem, Report }

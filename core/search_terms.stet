@@ -2,7 +2,7 @@
 
 part of search
 
-// What each problem means. This shares no code with `problems`.
+// What each problem means. This shares only `excused` with `problems`, and that has its own claims.
 pub spec fn has_problem<State: Owned + Copy, Label: Owned + Copy>(
   program: Program<State, Label>,
   run: Run<State, Label>,
@@ -14,8 +14,11 @@ pub spec fn has_problem<State: Owned + Copy, Label: Owned + Copy>(
     :runaway => run.ending == :out_of_firings
     :check_failed => run.ending is :idle | :finished | :out_of_time and not check(run.state)
     :left_running => (run.ending == :finished
-        or (run.ending == :out_of_time and not program.runs_forever))
-      and any timer in run.ledger.timers { timer.status == :pending }
+        or (run.ending == :out_of_time
+          and (not program.runs_forever or program.expectation is not none)))
+      and any timer in run.ledger.timers {
+        timer.status == :pending and not is_among(timer, program.excused(run))
+      }
   }
 }
 
@@ -41,7 +44,8 @@ spec fn are_repeatable<State: Owned + Copy, Label: Owned + Copy>(
   every finding in findings { is_repeatable(program, limits, check, finding) }
 }
 
-// Whether running the finding's plan again gives its problem, and leaves the same timers pending.
+// Whether running the finding's plan again gives its problem, with the same timers pending and
+// excused.
 spec fn is_repeatable<State: Owned + Copy, Label: Owned + Copy>(
   program: Program<State, Label>,
   limits: Limits,
@@ -51,6 +55,7 @@ spec fn is_repeatable<State: Owned + Copy, Label: Owned + Copy>(
   attempt(program, limits, finding.plan) is some(run)
     and has_problem(program, run, check, finding.problem)
     and identical(finding.pending, run.ledger.timers.filter(timer => timer.status is :pending))
+    and identical(finding.excused, program.excused(run))
 }
 
 // Whether the plan can be run, and each of its disturbances is a choice after those before it.
