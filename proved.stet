@@ -2,7 +2,7 @@
 // so this gives it one that can ask anything of the clock, in any order, and end with any verdict.
 import ./awkward { Disturbance, Event, Limits, Program, Report, Run, Timer, TimerId, VirtualClock }
 import ./core/clock { ledger_of }
-import ./core/excuses { first_of_each, without }
+import ./core/excuses { first_of_each, is_split, times_labeled, times_listed, without }
 import ./core/limits { is_within }
 import ./core/runs { is_latest_news, tell }
 
@@ -63,6 +63,15 @@ pub fn judge_any(start: Puppet, runs_forever: Bool, run: Run<Puppet, Text>) -> L
     identical(result, pending)
   }
 
+  // However many timers share a label, no more go unreported than the list has entries for it.
+  claim if runs_forever and run.ending is :out_of_time {
+    every label: Text {
+      times_labeled(result, label)
+        == max(0, times_labeled(pending, label) - times_listed(expected(run.state), label))
+    }
+  }
+
+  proof is_split(pending, expected(run.state))
   Program { start, step: obey, runs_forever }.expecting(expected).left_running(run)
 }
 

@@ -101,3 +101,40 @@ pub spec fn times_labeled<Label: Owned + Copy + Equal>(
 pub spec fn times_listed<Label: Owned + Copy + Equal>(entries: [Label], label: Label) -> Int {
   entries.count(entry => entry == label)
 }
+
+// Each timer is either excused or left over, and never both.
+pub proof fn is_split<Label: Owned + Copy + Equal>(timers: [Timer<Label>], entries: [Label]) {
+  require every i in 0..timers.size {
+    every j in 0..i { timers[j].id < timers[i].id }
+  }
+
+  spec excused = first_of_each(timers, entries)
+  claim every timer in excused { is_among(timer, timers) }
+  claim every label: Label {
+    times_labeled(without(timers, excused), label)
+      == max(0, times_labeled(timers, label) - times_listed(entries, label))
+  }
+
+  if timers.last() is some(last) {
+    earlier = timers[..timers.size - 1]
+    is_split(earlier, entries)
+    prove not is_among(last, first_of_each(earlier, entries))
+    excuses_no_other(earlier, first_of_each(earlier, entries), last)
+    prove identical(timers, earlier + [last])
+  }
+}
+
+proof fn excuses_no_other<Label: Owned + Copy>(
+  timers: [Timer<Label>],
+  excused: [Timer<Label>],
+  later: Timer<Label>,
+) {
+  require every timer in timers { timer.id < later.id }
+  claim identical(without(timers, excused + [later]), without(timers, excused))
+
+  if timers.last() is some(last) {
+    earlier = timers[..timers.size - 1]
+    excuses_no_other(earlier, excused, later)
+    prove identical(timers, earlier + [last])
+  }
+}

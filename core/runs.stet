@@ -33,6 +33,15 @@ pub fn Program.expecting<State: Owned + Copy, Label: Owned + Copy + Equal>(
 
 // The timers that this run of the program shouldn't have left pending.
 pub fn Program.left_running(self, run: Run<State, Label>) -> List<Timer<Label>> {
+  // With no list, it's all of the pending timers or none.
+  claim if @expectation is none {
+    if run.ending is :finished or (run.ending is :out_of_time and not @runs_forever) {
+      identical(result, run.ledger.timers.filter(timer => timer.status is :pending))
+    } else {
+      result.is_empty()
+    }
+  }
+
   is_judged = match run.ending {
     :stalled | :out_of_firings => false
     :idle | :finished => true
