@@ -40,15 +40,54 @@ A *plan* is the list of disturbances in one run. demo/main.stet is a whole progr
 ## The calls
 | Call | What it does |
 |-|-|
-| `explore(program, limits, check)` | Searches, and calls `check` on each run's final state. Its report has `passed()`, `summary()`, `has(problem)` and `findings`, each with a `problem`, a `plan` and the timers left `pending`. |
+| `explore(program, limits, check)` | Searches, and calls `check` on each run's final state. Its report has `passed()`, `summary()`, `has(problem)` and `findings`, each with a `problem`, a `plan`, all the timers that were `pending`, those that were `excused` and those `left_running()`. |
 | `replay(program, limits, plan)` | Runs one plan. It fails if the limits don't allow the plan, or some of it never happens. |
 | `run(program, limits)` | Runs once, on time. Like `replay`, it returns a run with its `state`, `ending`, `pending()`, `timeline()` and `ledger.timers`. |
+| `program.expecting(labels_for)` | Returns the program with a list of the timers that it expects. See Services. |
+| `program.left_running(run)` | Lists the timers that one of its runs left running. |
 | `clock.set(label, after)` | Sets a timer that fires once, and returns its id. |
 | `clock.cancel(id)` | Cancels a timer, or returns false if it's no longer pending. |
 | `clock.elapsed()`, `clock.now()` | Read elapsed time, which timers follow, and the calendar, which can jump. |
 | `clock.finish()` | Says that the program is done, and ends the run. |
 
-A timer that's pending when a run ends is reported as left running. For a service, say `runs_forever: true` in the `Program`, and that only counts after `finish`. To check a rule at every step, have the step record any breach in its state. A panic would end the search without saying which disturbance caused it.
+A timer that's pending when a run ends is reported as left running, unless the program is a service. To check a rule at every step, have the step record any breach in its state. A panic in your step, check or list isn't a finding: it ends the search, without saying which disturbance caused it.
+
+## Services
+A service is meant to have timers pending when its time runs out. Say `runs_forever: true`, and give `expecting` a function that lists their labels from the run's final state. **If a service gives no list, its leaks go unseen:** it gets "no problems", however many timers are pending when its time runs out.
+
+```stet
+import testing/awkward { Event, Limits, Program, VirtualClock }
+
+type Alarm = beat | probe
+data Heart { last_beat: Duration = 0s }
+
+fn step(edit heart: Heart, event: Event<Alarm>, edit clock: VirtualClock<Alarm>) {
+  if event is :fired(:probe, _) { return }
+  clock.set(:beat, after: 1s)
+  if clock.elapsed() - heart.last_beat > 1020ms { clock.set(:probe, after: 1h) }
+  heart.last_beat = clock.elapsed()
+}
+
+fn expected_timers(_heart: Heart) -> List<Alarm> { [:beat] }
+
+test "only the heartbeat keeps running" {
+  service = Program { start: Heart {}, step, runs_forever: true }.expecting(expected_timers)
+  limits = Limits { ..Limits.calm(3500ms), max_lateness: 50ms }
+  expect awkward.explore(service, limits, _ => true).summary() == "no problems"
+}
+```
+That test fails too:
+```
+3 findings from 19 plans:
+- If beat (#0, deadline 1s) is 20.001ms late, timers are left running: probe (#2, deadline 3601.020001s).
+  To replay it: [Disturbance { timer: 0, kind: :late(20.001ms) }]
+  And 2 more like it, at other timers.
+```
+- Each entry excuses one pending timer with an equal label, so list a label twice to excuse two. If more timers have it, those that were set first are excused. Any other pending timer is left running.
+- An entry with no timer to excuse isn't a problem. An empty list excuses nothing.
+- The list only counts when a program that runs for ever runs out of time. After `finish`, or without `runs_forever`, every pending timer is left running. A run that's stalled or a runaway is only reported as that.
+- A finding's `left_running()` has the timers that its sentence names and counts. It's empty in a finding of any other problem.
+- Labels only need `==` if you give a list.
 
 ## Limits
 | Field | Default | What it limits |
@@ -64,13 +103,20 @@ A timer that's pending when a run ends is reported as left running. For a servic
 
 `starts_at` sets the calendar, which otherwise starts at 2000-01-01. To turn on just some kinds, write `Limits { ..Limits.calm(10s), max_lateness: 5ms }`.
 
+- **Limits apply to each disturbance, not to their total.** So several suspensions with no step between them can together last longer than `max_suspension`, and two jumps can move the calendar twice as far as one.
+- **Timers that became overdue in a suspension are tied,** whatever their deadlines. So a suspension and then a swap can fire a timeout before a reply that was due long before it.
+
 ## What the search covers
 It disturbs every firing, but **it samples the sizes, so "no problems" isn't a proof.** It tries each limit, the powers of ten below it, the delays that reach or just pass another timer's deadline, and the jump back to the step before. Those deadlines include the ones that are only set because a timer is late, such as a retry's, so a late timer is tried in every place among the others that it can reach, unless its longest lateness gets the run cut off, which is reported. It then shrinks what fails by bisection, to the microsecond. A failure that needs some other narrow range of sizes can be missed, such as a suspension before a request that makes its reply land between two other timers.
 
+**A problem hides others of its kind that need more disturbances,** until it's mended. So a timer that's left running on time hides a different one that lateness leaves. An excused timer is no problem, so it hides nothing.
+
 Each plan is a whole run, and there are about 40 plans for each firing, or more when many timers are pending. With a trivial step, 1,000 firings took under a second, 5,000 took 22 s, and 500 timers that were all pending at once took 5 s. Each extra disturbance multiplies the cost: with two, 30 firings take about as long as 1,000 do with one.
 
+A long list is cheapest in the order in which its timers were set. In another order, its cost can grow with the square of its length. With 2,000 different labels pending, a search of 100 firings took 0.4 s with the list in order, and 5 s with it backward.
+
 ## What's proved
-These are proved for a step function that makes any calls to the clock in any order, and a check that can give any verdict after any number of steps (proved.stet). They're about calls that return, so they say nothing once a step or a check panics.
+These are proved for a step function that makes any calls to the clock in any order, and a check and a list that can give any answer after any number of steps, with texts as labels (proved.stet). They're about calls that return, so they say nothing once your code panics.
 
 **Timers**
 - No timer fires before its deadline, and in an undisturbed run each one that fires does so exactly at its deadline.
@@ -88,8 +134,12 @@ These are proved for a step function that makes any calls to the clock in any or
 - A run ends, as long as each of your steps does.
 - It's only idle when no timer is pending, and only out of time when none is due within `run_for`, plus its lateness and suspensions. It's only stalled or a runaway when it has reached that limit, and it never passes one.
 
+**Timers left running**
+- When a service with a list runs out of time, each pending timer is either excused by an entry of its own or left running, and never both. Of the timers with a label, as many are excused as the list has entries for it, starting with the first that was set.
+- If a service with no list runs out of time, none is left running. After `finish`, or when any other program runs out of time, every pending timer is, whatever the list says. A run that's stalled or a runaway has none.
+
 **The search**
-- Replaying a finding succeeds, and gives the problem that was reported, with the same timers pending.
+- Replaying a finding succeeds, and gives the problem that was reported, with the same timers pending. If that problem is timers left running, they're the same ones.
 - A problem that shows on time is reported. So is one that a single lateness, suspension or jump causes when it's as large as its limit, at any timer that fires on time, unless the run on time was stalled or a runaway. That's for a disturbance that `replay` accepts, and it's only tested that it accepts each one that can happen.
 - If any plan that the search lists causes a problem, at any depth, the report has that problem. That doesn't say which plans it's reported for.
 - `passed()` is true just when the report has no problem of any kind.
@@ -100,7 +150,8 @@ These are proved for a step function that makes any calls to the clock in any or
 
 ## What's only tested
 - **The clock,** against a plain model on generated programs: the order of ties and overdue timers, swaps, `finish`, and that a disturbance happens when it gets its chance.
-- **Which plans are tried,** against a search that replays every plan of up to three disturbances, on programs so small that no size is skipped. That covers swaps, combinations, that each distinct finding is reported once, and that a run that was cut off isn't disturbed further. The sizes below each limit are compared with a plain list of those promised above, and the places that a late timer reaches with a replay of every lateness.
+- **Which plans are tried,** against a search that replays every plan of up to three disturbances, on programs so small that no size is skipped. That covers swaps, combinations, services with lists, that each distinct finding is reported once, and that a run that was cut off isn't disturbed further. The sizes below each limit are compared with a plain list of those promised above, and the places that a late timer reaches with a replay of every lateness.
 - **Shrinking.** Examples check that each disturbance in a plan is shrunk, and generated programs check that a finding goes away when its last one is a microsecond smaller. Bisection may not find the smallest size of all, if a problem comes and goes as the size grows.
 - **That a step can't copy its clock, make another or reach inside it,** even in a test. The compiler refuses those, and test/one_clock.sh tries each way.
+- **That a program with no list can use labels that have no `==`,** by an example.
 - **The words** of summaries and timelines, and the default limits, by examples. Generated programs check that a summary says "no problems" just when there are none.
