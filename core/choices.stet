@@ -132,7 +132,7 @@ spec fn has_each_limit(found: [Disturbance], timer: TimerId, limits: Limits) -> 
 pub spec fn is_at_limit(limits: Limits, kind: Kind) -> Bool {
   match kind {
     :late(size) => 0s < size and size == limits.max_lateness
-    :overtaken_by(_) => false
+    :overtaken_by(_) | :lag(_) => false
     :suspension(size) => 0s < size and size == limits.max_suspension
     :jump_forward(size) => 0s < size and size == limits.max_jump_forward
     :jump_back(size) => 0s < size and size == limits.max_jump_back

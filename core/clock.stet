@@ -6,8 +6,8 @@ import ./effects {
   added_time, calendar_shift, is_calendar_within, is_delayed_by, latest, nothing_is_clamped,
   totals_are_limited,
 }
-import ./ledger { Entry, Ledger, TimerId }
-import ./limits { Limits, is_within }
+import ./ledger { Entry, Ledger, Timer, TimerId }
+import ./limits { Limits, Span, is_within }
 
 pub type Event<Label: Owned + Copy> = start | fired(Label, TimerId)
 
@@ -25,6 +25,15 @@ data Slot { due: Duration, id: TimerId }
 // Ties fire in the order in which they were set.
 fn is_sooner(a: Slot, b: Slot) -> Bool { a.due < b.due or (a.due == b.due and a.id < b.id) }
 
+fn queue_of<Label: Owned + Copy>(timers: [Timer<Label>]) -> Heap<Slot> {
+  var queue = Heap<Slot>()
+  for timer in timers {
+    if timer.status is :pending { queue.push(Slot { due: timer.due, id: timer.id }, is_sooner) }
+  }
+
+  queue
+}
+
 // A step mustn't be able to copy it, since restoring the copy would undo what the step had set or
 // canceled. Being unique isn't enough: test code may copy a unique value, unless it must finish.
 pub unique type VirtualClock<Label: Owned + Copy> {
@@ -41,6 +50,8 @@ pub unique type VirtualClock<Label: Owned + Copy> {
   horizon: Duration,
   // The sum of the calendar's jumps.
   calendar_shift: Duration = 0s,
+  // The size of the run's lag, once it has begun.
+  lag: Span = 0s,
   is_finished: Bool = false,
   // How many timers have been both set and fired at the current instant.
   immediate_firings: Size = 0,
@@ -97,7 +108,7 @@ pub fn VirtualClock.set(edit self, take label: Label, after: Duration) -> ignora
   claim identical(@ledger.timers[result].label, old label)
   claim @ledger.timers[result].deadline == old @elapsed() + max(after, 0s)
 
-  id = @ledger.set(label, after)
+  id = @ledger.set(label, after, @lag)
   @queue.push(Slot { due: @ledger.timers[id].due, id }, is_sooner)
   id
 }
@@ -207,6 +218,12 @@ fn VirtualClock.disturb(edit self, disturbance: Disturbance) {
     }
     :jump_forward(distance) => @calendar_shift += distance
     :jump_back(distance) => @calendar_shift -= distance
+    :lag(size) => {
+      @lag = size
+      @ledger.lag_pending(size)
+      @queue = queue_of(@ledger.timers)
+      @horizon += size
+    }
   }
 }
 

@@ -15,11 +15,13 @@ pub type Kind =
   // The calendar clock moves, and elapsed time doesn't.
   | jump_forward(Duration)
   | jump_back(Duration)
+  // For the rest of the run, every timer that was set with a delay is due this much later.
+  | lag(Duration)
 
 // A swap has no size.
 pub fn Disturbance.size(self) -> Duration? {
   match @kind {
-    :late(size) | :suspension(size) | :jump_forward(size) | :jump_back(size) => size
+    :late(size) | :suspension(size) | :jump_forward(size) | :jump_back(size) | :lag(size) => size
     :overtaken_by(_) => none
   }
 }
@@ -32,6 +34,7 @@ internal fn Disturbance.resized(self, size: Duration) -> Disturbance {
     :suspension(_) => :suspension(size)
     :jump_forward(_) => :jump_forward(size)
     :jump_back(_) => :jump_back(size)
+    :lag(_) => :lag(size)
   }
 
   Disturbance { timer: @timer, kind }

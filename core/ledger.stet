@@ -2,6 +2,7 @@
 // fire through a Ledger, so its claims hold whatever the scheduler or the user's program does.
 
 import ./disturbances { Disturbance }
+import ./limits { Span }
 
 // Timers are numbered from 0, in the order in which they were set.
 pub type TimerId = Size
@@ -14,7 +15,7 @@ pub data Timer<Label: Owned + Copy> {
   label: Label,
   set_at: Duration,
   deadline: Duration,
-  // When it's ready to fire. That's its deadline, unless a disturbance has made it late.
+  // When it's ready to fire. That's its deadline, unless it's late or it lags.
   due: Duration,
   status: Status,
 }
@@ -64,16 +65,18 @@ internal fn Ledger.new() -> Ledger<Label> {
 }
 
 // Adds a pending timer. A negative delay means that it's due at once, as it does on a real clock.
-internal fn Ledger.set(edit self, take label: Label, delay: Duration) -> TimerId {
+// If it has a delay, it's due `lag` after its deadline.
+internal fn Ledger.set(edit self, take label: Label, delay: Duration, lag: Span = 0s) -> TimerId {
   claim result == old @timers.size and @timers.size == result + 1
   claim @timers[result].status == :pending and identical(@timers[result].label, old label)
   claim @timers[result].deadline == @elapsed + max(delay, 0s)
-  claim @timers[result].due == @timers[result].deadline
+  claim @timers[result].due == @timers[result].deadline + if delay > 0s { lag } else { 0s }
   claim identical(@timers[..result], old @timers) and @elapsed == old @elapsed
 
   id = @timers.size
   deadline = @elapsed + max(delay, 0s)
-  @timers.push(Timer { id, label, set_at: @elapsed, deadline, due: deadline, status: :pending })
+  due = if delay > 0s { deadline + lag } else { deadline }
+  @timers.push(Timer { id, label, set_at: @elapsed, deadline, due, status: :pending })
   @history.push(Entry { at: @elapsed, action: :set(id) })
   id
 }
@@ -107,6 +110,13 @@ internal fn Ledger.hold_back(edit self, id: TimerId, delay: Duration) {
   claim changes_only(id, old @timers, @timers) and @elapsed == old @elapsed
 
   @timers[id].due = @elapsed + delay
+}
+
+// Makes each pending timer that was set with a delay due this much later than it was.
+internal fn Ledger.lag_pending(edit self, lag: Span) {
+  for edit timer in @timers {
+    if timer.status is :pending and timer.deadline > timer.set_at { timer.due += lag }
+  }
 }
 
 internal fn Ledger.note(edit self, disturbance: Disturbance) {

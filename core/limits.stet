@@ -9,14 +9,16 @@ const calendar_range = 24h * 365 * 18_000
 
 // Each limit on a disturbance is the most that one of them may be, and 0s turns that kind off.
 pub data Limits {
-  // A run ends when no timer is due within this much elapsed time. Lateness and suspensions are
-  // added to it, so that the program has as long as usual to recover.
+  // A run ends when no timer is due within this much elapsed time. Each lateness, suspension and
+  // lag is added to it once, so that the program has as long as usual to recover.
   run_for: Span,
   max_lateness: Span = 50ms,
   swaps_ties: Bool = true,
   max_suspension: Span = 1m,
   max_jump_forward: Span = 1h,
   max_jump_back: Span = 1h,
+  // A run has one lag at most.
+  max_lag: Span = 0s,
   // How many disturbances one run may have.
   max_disturbances: Size = 1,
   // What the calendar clock reads at the start. The default is 2000-01-01T00:00:00Z.
@@ -29,6 +31,7 @@ pub data Limits {
   where (starts_at - Moment.epoch()).abs()
         + run_for
         + (max_lateness + max_suspension + max_jump_forward + max_jump_back) * max_disturbances
+        + max_lag * min(max_disturbances, 1)
       <= calendar_range, "a run has to stay within 18,000 years of 1970"
 
 // Limits that allow no disturbance, for turning on just the kinds that you want.
@@ -49,7 +52,7 @@ pub fn Limits.allows(self, plan: [Disturbance]) -> Bool {
 
   if plan.size > @max_disturbances { return false }
   for i, disturbance in plan {
-    if not @allows_kind(disturbance.kind) or has_shape(plan[..i], disturbance) { return false }
+    if not @allows_kind(disturbance.kind) or repeats(disturbance, plan[..i]) { return false }
   }
 
   true
@@ -62,10 +65,12 @@ fn Limits.allows_kind(self, kind: Kind) -> Bool {
     :suspension(size) => 0s < size <= @max_suspension
     :jump_forward(size) => 0s < size <= @max_jump_forward
     :jump_back(size) => 0s < size <= @max_jump_back
+    :lag(size) => 0s < size <= @max_lag
   }
 }
 
-pub fn has_shape(plan: [Disturbance], disturbance: Disturbance) -> Bool {
+fn repeats(disturbance: Disturbance, plan: [Disturbance]) -> Bool {
+  if disturbance.kind is :lag(_) { return plan.any(earlier => earlier.kind is :lag(_)) }
   plan.any(earlier => earlier.shape() == disturbance.shape())
 }
 
@@ -85,16 +90,19 @@ pub spec fn is_small_enough(limits: Limits, kind: Kind) -> Bool {
     :suspension(size) => 0s < size and size <= limits.max_suspension
     :jump_forward(size) => 0s < size and size <= limits.max_jump_forward
     :jump_back(size) => 0s < size and size <= limits.max_jump_back
+    :lag(size) => 0s < size and size <= limits.max_lag
   }
 }
 
-// A repeat would get round a limit, as when one timer is held back twice.
+// A repeat would get round a limit, as when one timer is held back twice. Two lags would add
+// up whichever timers they began at.
 pub spec fn is_repeat(a: Disturbance, b: Disturbance) -> Bool {
-  a.timer == b.timer and match a.kind {
+  (a.timer == b.timer or a.kind is :lag(_)) and match a.kind {
     :late(_) => b.kind is :late(_)
     :overtaken_by(_) => b.kind == a.kind
     :suspension(_) => b.kind is :suspension(_)
     :jump_forward(_) => b.kind is :jump_forward(_)
     :jump_back(_) => b.kind is :jump_back(_)
+    :lag(_) => b.kind is :lag(_)
   }
 }

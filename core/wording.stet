@@ -33,6 +33,7 @@ fn sort_of<Label: Owned + Copy>(finding: Finding<Label>) -> (Problem, List<Text>
     :suspension(_) => "suspension"
     :jump_forward(_) => "forward"
     :jump_back(_) => "back"
+    :lag(_) => "lag"
   })
 
   (finding.problem, kinds)
@@ -80,6 +81,7 @@ fn cause<Label: Owned + Copy + Shown>(
     :suspension(size) => "the program is suspended for {size} just before {timer}"
     :jump_forward(size) => "the calendar jumps forward {size} just before {timer}"
     :jump_back(size) => "the calendar jumps back {size} just before {timer}"
+    :lag(size) => "timers start to lag by {size} just before {timer}"
   }
 }
 

@@ -2,15 +2,16 @@
 import awkward { Disturbance, Ending, Kind, Limits, Problem, Run, Status }
 import ./scripts { Request, Script, Seen, Small, scripted }
 
-const limits = Limits { run_for: 6s, max_lateness: 5s, max_disturbances: 1000 }
+const limits = Limits { run_for: 6s, max_lateness: 5s, max_lag: 5s, max_disturbances: 1000 }
 
-data ModelTimer { id: Size, due: Duration, status: Status = :pending }
+data ModelTimer { id: Size, due: Duration, can_lag: Bool = false, status: Status = :pending }
 
 data Model {
   timers: List<ModelTimer> = [],
   elapsed: Duration = 0s,
   calendar: Moment = limits.starts_at,
   end: Duration = limits.run_for,
+  lag: Duration = 0s,
   is_finished: Bool = false,
   readings: List<(Int, Duration, Moment)> = [],
   plan: List<Disturbance> = [],
@@ -19,8 +20,11 @@ data Model {
 fn Model.obey(edit self, script: Script) {
   for request in script.get(@readings.size) else return {
     match request {
-      :set(seconds) => @timers.push(ModelTimer { id: @timers.size, due: @elapsed + 1s * seconds })
-      :set_in_past => @timers.push(ModelTimer { id: @timers.size, due: @elapsed })
+      :set(0) | :set_in_past => @timers.push(ModelTimer { id: @timers.size, due: @elapsed })
+      :set(seconds) => {
+        deadline = @elapsed + 1s * seconds
+        @timers.push(ModelTimer { id: @timers.size, due: deadline + @lag, can_lag: true })
+      }
       :cancel(id) => if @timers.get(id)?.status == :pending {
         @timers[id].status = :canceled(@elapsed)
       }
@@ -35,7 +39,14 @@ fn Model.pass(edit self, time: Duration) {
 }
 
 // The model makes up the plan as it goes, so that every disturbance in it happens.
-type Whim = none_now | late(Small) | swap(Small) | suspend(Small) | forward(Small) | back(Small)
+type Whim =
+  | none_now
+  | late(Small)
+  | swap(Small)
+  | suspend(Small)
+  | forward(Small)
+  | back(Small)
+  | lag(Small)
 
 fn Model.kind_of(self, whim: Whim, others_ready: [ModelTimer]) -> Kind? {
   match whim {
@@ -45,6 +56,7 @@ fn Model.kind_of(self, whim: Whim, others_ready: [ModelTimer]) -> Kind? {
     :suspend(n) => :suspension(1s * (n + 1))
     :forward(n) => :jump_forward(1s * (n + 1))
     :back(n) => :jump_back(1s * (n + 1))
+    :lag(n) => :lag(1s * (n + 1))
   }
 }
 
@@ -95,6 +107,14 @@ fn Model.disturb(edit self, id: Size, kind: Kind) -> Size? {
     }
     :jump_forward(time) => @calendar += time
     :jump_back(time) => @calendar -= time
+    :lag(time) => {
+      for edit timer in @timers {
+        if timer.can_lag { timer.due += time }
+      }
+
+      @lag = time
+      @end += time
+    }
   }
 
   none

@@ -1,7 +1,7 @@
 import awkward { Event, Limits, Program, TimerId, VirtualClock }
 import sim
 import tasks
-import ./programs { alarms, ticker }
+import ./programs { alarms, at, ticker }
 
 const a_minute = Limits { run_for: 1m }
 
@@ -117,6 +117,18 @@ test "every disturbance counts toward the calendar's end" {
   expect tasks.isolated(() => Limits { ..once, max_disturbances: 2 }) fails tasks.StopReport { .. }
 }
 
+test "a lag counts toward the calendar's end once, if a run may have it" {
+  year = 24h * 365
+  limits = Limits { ..Limits.calm(1s), max_lag: year * 10_000, max_disturbances: 5 }
+  expect awkward.replay(ticker(1s), limits, [at(0, :lag(limits.max_lag))]).state == 1
+  expect Limits { ..limits, max_lag: year * 18_000, max_disturbances: 0 }.allows([])
+
+  sim.allow_panics(1)
+  expect tasks.isolated(() => Limits { ..limits, max_lag: year * 18_000 }) fails tasks.StopReport {
+    ..,
+  }
+}
+
 test "the default limits are those that README.md gives" {
   expect Limits { run_for: 1s } == Limits {
     run_for: 1s,
@@ -125,6 +137,7 @@ test "the default limits are those that README.md gives" {
     max_suspension: 1m,
     max_jump_forward: 1h,
     max_jump_back: 1h,
+    max_lag: 0s,
     max_disturbances: 1,
     max_immediate_firings: 10_000,
     max_firings: 1_000_000,
