@@ -60,8 +60,8 @@ pub fn explore<State: Owned + Copy, Label: Owned + Copy>(
         or identical(finding.left_running(), program.left_running(replayed)))
   }
 
-  // A problem isn't missed if it shows on time, or if it takes just one lateness, suspension or
-  // jump that's as large as its limit, at any timer that fires on time.
+  // A problem isn't missed if it shows on time, or if it takes just one lateness, suspension,
+  // jump or lag that's as large as its limit, at any timer that fires on time.
   claim if run(program, limits) returns on_time {
     every problem: Problem {
       if has_problem(program, on_time, check, problem) { result.has(problem) }

@@ -86,6 +86,7 @@ fn Firing.choices(
   kinds.append(suspensions.map(size => Kind.suspension(size)))
   kinds.append(sizes(limits.max_jump_forward, []).map(size => Kind.jump_forward(size)))
   kinds.append(jumps_back.map(size => Kind.jump_back(size)))
+  kinds.append(sizes(limits.max_lag, []).map(size => Kind.lag(size)))
   kinds.map(kind => Disturbance { timer: @timer, kind })
 }
 
@@ -93,6 +94,7 @@ fn Firing.choices(
 fn sizes(limit: Duration, edges: [Duration]) -> List<Duration> {
   claim limit <= 0s or result.has(limit)
 
+  if limit <= 0s { return [] }
   var all: List<Duration> = [limit], power = 1us
   while power < limit {
     all.push(power)
@@ -128,13 +130,14 @@ spec fn has_each_limit(found: [Disturbance], timer: TimerId, limits: Limits) -> 
   }
 }
 
-// Whether this is the largest lateness, suspension or jump that the limits allow.
+// Whether this is the largest lateness, suspension, jump or lag that the limits allow.
 pub spec fn is_at_limit(limits: Limits, kind: Kind) -> Bool {
   match kind {
     :late(size) => 0s < size and size == limits.max_lateness
-    :overtaken_by(_) | :lag(_) => false
+    :overtaken_by(_) => false
     :suspension(size) => 0s < size and size == limits.max_suspension
     :jump_forward(size) => 0s < size and size == limits.max_jump_forward
     :jump_back(size) => 0s < size and size == limits.max_jump_back
+    :lag(size) => 0s < size and size == limits.max_lag
   }
 }

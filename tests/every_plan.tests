@@ -53,7 +53,13 @@ fn problems_of(
 fn every_disturbance(timer_count: Size) -> List<Disturbance> {
   var kinds = List.filled_by(timer_count, other => Kind.overtaken_by(other))
   for size in [1us, 2us] {
-    kinds.extend([:late(size), :suspension(size), :jump_forward(size), :jump_back(size)])
+    kinds.extend([
+      :late(size),
+      :suspension(size),
+      :jump_forward(size),
+      :jump_back(size),
+      :lag(size),
+    ])
   }
 
   var all = List<Disturbance>()
@@ -102,7 +108,7 @@ type Largest = Int where 0 <= it <= 2
 test "the search finds just what trying every plan finds" (
   first: [Small; 3],
   rest: [Request; 3],
-  largest: [Largest; 4],
+  largest: [Largest; 5],
   swaps_ties: Bool,
   runs_forever: Bool,
   list: List<Small>?,
@@ -120,6 +126,7 @@ test "the search finds just what trying every plan finds" (
     max_suspension: 1us * largest[1],
     max_jump_forward: 1us * largest[2],
     max_jump_back: 1us * largest[3],
+    max_lag: 1us * largest[4],
     max_disturbances: each(1, 2, 3),
     max_immediate_firings: 2,
     max_firings: 3 + spare_firings,

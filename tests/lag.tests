@@ -1,5 +1,5 @@
 // A lag makes every timer a little late, for the rest of the run.
-import awkward { Disturbance, Event, Limits, Program, VirtualClock }
+import awkward { Disturbance, Event, Limits, Problem, Program, Report, TimerId, VirtualClock }
 import ./programs { Diary, alarms, at, ticker }
 
 const one_lag = Limits { ..Limits.calm(10s), max_lag: 20ms }
@@ -126,5 +126,90 @@ test "a timeline shows a lag once, where it begins" {
     "     8.02s  set tick (#2, deadline 12.02s)",
     "    10.01s  end: out_of_time",
     "    10.01s  pending tick (#2, deadline 12.02s)",
+  ]
+}
+
+fn found(report: Report<Text>) -> List<(Problem, List<Disturbance>)> {
+  report.findings.map(finding => (finding.problem, finding.plan))
+}
+
+test "the search finds lateness that adds up" {
+  report = awkward.explore(chain(), one_lag, is_in_time)
+  expect report.findings.map(finding => (finding.problem, finding.plan[0].timer))
+    == List.filled_by(10, n => (Problem.check_failed, TimerId(n + 1)))
+
+  expect report.findings[9].plan == [at(10, :lag(20ms))]
+  expect report.summary().lines() == [
+    "10 findings from 121 plans:",
+    "- If timers start to lag by 10.527ms just before poll (#1, deadline 100ms), the check fails.",
+    `  To replay it: [Disturbance { timer: 1, kind: :lag(10.527ms) }]`,
+    "  And 9 more like it, at other timers.",
+  ]
+
+  expect awkward.explore(chain(), Limits { ..one_lag, max_lag: 10ms }, is_in_time).passed()
+}
+
+fn tick_on_the_second(edit ticks: Int, event: Event<Text>, edit clock: VirtualClock<Text>) {
+  if event is :fired(_, _) { ticks += 1 }
+  clock.set("tick", 1s - clock.elapsed() % 1s)
+}
+
+test "a ticker that drifts loses a tick, and one that keeps to a schedule doesn't" {
+  limits = Limits { ..one_lag, run_for: 5050ms }
+  drifting = Program { ..ticker(1s), runs_forever: true }
+  expect found(awkward.explore(drifting, limits, ticks => ticks == 5))
+    == [(:check_failed, [at(0, :lag(12_501us))]), (:check_failed, [at(1, :lag(16_667us))])]
+
+  scheduled = Program { ..drifting, step: tick_on_the_second }
+  expect awkward.explore(scheduled, limits, ticks => ticks == 5).passed()
+}
+
+test "a problem that takes both a lag and lateness is found, in either order" {
+  set_time_limit(120s)
+  one = Limits { ..one_lag, max_lag: 10ms, max_lateness: 15ms }
+  expect awkward.explore(chain(), one, is_in_time).passed()
+
+  report = awkward.explore(chain(), Limits { ..one, max_disturbances: 2 }, is_in_time)
+  expect report.findings.all(finding => finding.problem == :check_failed)
+  pairs = report.findings.map(finding => (finding.plan[0].kind, finding.plan[1].kind))
+  lag_first = pairs.count(pair => pair is (:lag(_), :late(_)))
+  lag_last = pairs.count(pair => pair is (:late(_), :lag(_)))
+  expect lag_first > 0 and lag_last > 0 and lag_first + lag_last == pairs.size
+}
+
+fn spin_if_late(edit _state: Int, event: Event<Text>, edit clock: VirtualClock<Text>) {
+  if event is :start { clock.set("wake", 100ms) }
+  if clock.elapsed() > 115ms { clock.set("spin", 0s) }
+}
+
+test "a loop that a lag starts is stalled" {
+  program = Program { start: 0, step: spin_if_late }
+  report = awkward.explore(program, one_lag, _ => true)
+  expect found(report) == [(:stalled, [at(0, :lag(15_001us))])]
+
+  run = awkward.replay(program, one_lag, report.findings[0].plan)
+  expect run.ending == :stalled and run.ledger.elapsed == 115_001us
+}
+
+fn one_poll(_state: Chain) -> List<Text> { ["poll"] }
+
+test "work that a lag pushes past the end is left running, unless a service excuses it" {
+  limits = Limits { ..one_lag, run_for: 2100ms }
+  service = Program { ..chain(), runs_forever: true }
+  expect awkward.explore(service, limits, _ => true).passed()
+
+  (program, left): (Program<Chain, Text>, List<Text>) =
+    each((chain(), ["give_up", "poll"]), (service.expecting(one_poll), ["give_up"]))
+  finding = awkward.explore(program, limits, _ => true).findings[0]
+  expect finding.plan == [at(1, :lag(5264us))]
+  expect finding.left_running().map(timer => timer.label) == left
+}
+
+test "a summary keeps a lag apart from lateness, and each hides the pair" {
+  limits = Limits { ..one_lag, max_lateness: 20ms, max_disturbances: 2 }
+  report = awkward.explore(alarms([("a", 1s)]), limits, diary => diary[0].1 < 1005ms)
+  expect report.summary().lines().filter(line => line.starts_with("-")) == [
+    "- If a (#0, deadline 1s) is 5ms late, the check fails.",
+    "- If timers start to lag by 5ms just before a (#0, deadline 1s), the check fails.",
   ]
 }

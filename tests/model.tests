@@ -156,6 +156,7 @@ fn smaller(kind: Kind) -> Kind? {
     :suspension(size) if size > 1us => :suspension(size - 1us)
     :jump_forward(size) if size > 1us => :jump_forward(size - 1us)
     :jump_back(size) if size > 1us => :jump_back(size - 1us)
+    :lag(size) if size > 1us => :lag(size - 1us)
     else => none
   }
 }
@@ -165,6 +166,7 @@ test "each finding replays, and doesn't if its last disturbance is a microsecond
   rest: [Request; 3],
   room: Small,
   is_paired: Bool,
+  may_lag: Bool,
 ) {
   set_time_limit(120s)
   script: Script = [first.map(seconds => Request.set(seconds))] + rest.map(one => [one].list())
@@ -175,6 +177,7 @@ test "each finding replays, and doesn't if its last disturbance is a microsecond
     max_suspension: 2s,
     max_jump_forward: 2s,
     max_jump_back: 3s,
+    max_lag: if may_lag { 1200ms } else { 0s },
     max_disturbances: if is_paired { 2 } else { 1 },
     max_immediate_firings: 2,
   }

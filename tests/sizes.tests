@@ -9,6 +9,7 @@ const limits = Limits {
   max_suspension: 120us,
   max_jump_forward: 100us,
   max_jump_back: 15us,
+  max_lag: 30us,
   max_disturbances: 3,
 }
 
@@ -43,6 +44,7 @@ fn kinds_at(ledger: Ledger<Int>, position: Size, fired: TimerId) -> List<Kind> {
     if is_tried(size, limits.max_suspension, to_pending) { kinds.push(:suspension(size)) }
     if is_tried(size, limits.max_jump_forward, []) { kinds.push(:jump_forward(size)) }
     if is_tried(size, limits.max_jump_back, [now - step_before]) { kinds.push(:jump_back(size)) }
+    if is_tried(size, limits.max_lag, []) { kinds.push(:lag(size)) }
   }
 
   kinds
