@@ -3,10 +3,10 @@
 
 import ./disturbances { Disturbance }
 import ./effects {
-  added_time, calendar_shift, is_calendar_within, is_delayed_by, latest, nothing_is_clamped,
-  totals_are_limited,
+  added_time, calendar_shift, is_calendar_within, is_delayed_by, lateness, latest,
+  nothing_is_clamped, total_lag, lag_is_limited, totals_are_limited,
 }
-import ./ledger { Entry, Ledger, Timer, TimerId }
+import ./ledger { Entry, Ledger, Timer, TimerId, lag_met }
 import ./limits { Limits, Span, is_within }
 
 pub type Event<Label: Owned + Copy> = start | fired(Label, TimerId)
@@ -26,6 +26,11 @@ data Slot { due: Duration, id: TimerId }
 fn is_sooner(a: Slot, b: Slot) -> Bool { a.due < b.due or (a.due == b.due and a.id < b.id) }
 
 fn queue_of<Label: Owned + Copy>(timers: [Timer<Label>]) -> Heap<Slot> {
+  claim is_heap(result.items(), is_sooner)
+  claim every timer in timers {
+    if timer.status is :pending { result.items().has(Slot { due: timer.due, id: timer.id }) }
+  }
+
   var queue = Heap<Slot>()
   for timer in timers {
     if timer.status is :pending { queue.push(Slot { due: timer.due, id: timer.id }, is_sooner) }
@@ -71,6 +76,10 @@ pub unique type VirtualClock<Label: Owned + Copy> {
   claim every one in @plan[..@applied] { one.timer < @ledger.timers.size }
   claim is_delayed_by(@plan[..@applied], @ledger)
   claim @calendar_shift.micros() == calendar_shift(@plan[..@applied])
+  claim @lag.micros() == total_lag(@plan[..@applied])
+  claim every id: TimerId {
+    if id >= @ledger.timers.size { lag_met(@ledger.history, id) == @lag.micros() }
+  }
   claim @horizon.micros() == @limits.run_for.micros() + added_time(@plan[..@applied])
   claim @ledger.elapsed <= @horizon
 
@@ -108,7 +117,12 @@ pub fn VirtualClock.set(edit self, take label: Label, after: Duration) -> ignora
   claim identical(@ledger.timers[result].label, old label)
   claim @ledger.timers[result].deadline == old @elapsed() + max(after, 0s)
 
+  proof totals_are_limited(@limits, @plan[..@applied])
+  prove lateness(@plan[..@applied], @ledger.timers.size) == 0
+  prove lag_met(@ledger.history, @ledger.timers.size) == @lag.micros()
   id = @ledger.set(label, after, @lag)
+  prove @ledger.timers[id].set_at == @ledger.elapsed
+  proof nothing_is_clamped(@limits, @plan[..@applied])
   @queue.push(Slot { due: @ledger.timers[id].due, id }, is_sooner)
   id
 }
@@ -202,6 +216,10 @@ fn VirtualClock.disturb(edit self, disturbance: Disturbance) {
 
   proof nothing_is_clamped(@limits, @plan[..@applied + 1])
   prove @plan[..@applied + 1] == @plan[..@applied] + [disturbance]
+  prove if disturbance.kind is :lag(_) { @lag == 0s } by {
+    lag_is_limited(@limits, @plan[..@applied])
+  }
+
   id = disturbance.timer
   @applied += 1
   @ledger.note(disturbance)
@@ -260,7 +278,7 @@ fn VirtualClock.soonest(edit self) -> Slot? {
 fn VirtualClock.wait_until(edit self, time: Duration) {
   proved require time <= @horizon
   proved require every timer in @ledger.timers {
-    if timer.status is :pending { time.micros() <= latest(@plan[..@applied], timer) }
+    if timer.status is :pending { time.micros() <= latest(@plan[..@applied], @ledger, timer) }
   }
 
   if time > @ledger.elapsed { @immediate_firings = 0 }
@@ -277,6 +295,8 @@ fn VirtualClock.fire(edit self, id: TimerId) -> Turn {
       and @firings == old @firings
       and @immediate_firings == @limits.max_immediate_firings
   }
+
+  proof nothing_is_clamped(@limits, @plan[..@applied])
 
   // Timers that were set earlier aren't counted, since a crowd of those isn't a loop.
   if @ledger.timers[id].set_at == @ledger.elapsed {

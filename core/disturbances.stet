@@ -42,3 +42,8 @@ internal fn Disturbance.resized(self, size: Duration) -> Disturbance {
 
 // Two disturbances have the same shape if they differ only in size.
 internal fn Disturbance.shape(self) -> Disturbance { @resized(0s) }
+
+// The size of a lag, in microseconds. Any other kind counts as 0.
+pub spec fn lag_of(one: Disturbance) -> Int {
+  if one.kind is :lag(size) { size.micros() } else { 0 }
+}

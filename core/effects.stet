@@ -1,8 +1,8 @@
 // What a plan may do to a run. These are only for claims, and share no code with the clock. They
 // count in microseconds, since a Duration's arithmetic is clamped.
 
-import ./disturbances { Disturbance }
-import ./ledger { Ledger, Timer, TimerId }
+import ./disturbances { Disturbance, lag_of }
+import ./ledger { Entry, Ledger, Timer, TimerId, lag_met }
 import ./limits { Limits, is_within }
 
 // How long the plan holds this timer back.
@@ -15,9 +15,15 @@ pub spec fn suspended(plan: [Disturbance]) -> Int {
   plan.sum(one => if one.kind is :suspension(size) { size.micros() } else { 0 })
 }
 
+pub spec fn total_lag(plan: [Disturbance]) -> Int { plan.sum(one => lag_of(one)) }
+
 // How much longer than run_for the plan lets a run last.
 pub spec fn added_time(plan: [Disturbance]) -> Int {
-  plan.sum(one => if one.kind is :late(size) | :suspension(size) { size.micros() } else { 0 })
+  plan.sum(one => if one.kind is :late(size) | :suspension(size) | :lag(size) {
+    size.micros()
+  } else {
+    0
+  })
 }
 
 // How far ahead the plan leaves the calendar.
@@ -29,31 +35,49 @@ pub spec fn calendar_shift(plan: [Disturbance]) -> Int {
   })
 }
 
-// A timer is late by its own lateness, and beyond that by no more than the suspensions.
-pub spec fn earliest<Label: Owned + Copy>(plan: [Disturbance], timer: Timer<Label>) -> Int {
-  timer.deadline.micros() + lateness(plan, timer.id)
+// A timer is late by its own lateness, and by the lag that it met if it has a delay. Beyond that,
+// it's late by no more than the suspensions.
+pub spec fn earliest<Label: Owned + Copy>(
+  plan: [Disturbance],
+  ledger: Ledger<Label>,
+  timer: Timer<Label>,
+) -> Int {
+  lag = if timer.deadline > timer.set_at { lag_met(ledger.history, timer.id) } else { 0 }
+  timer.deadline.micros() + lag + lateness(plan, timer.id)
 }
 
-pub spec fn latest<Label: Owned + Copy>(plan: [Disturbance], timer: Timer<Label>) -> Int {
-  earliest(plan, timer) + suspended(plan)
+pub spec fn latest<Label: Owned + Copy>(
+  plan: [Disturbance],
+  ledger: Ledger<Label>,
+  timer: Timer<Label>,
+) -> Int {
+  earliest(plan, ledger, timer) + suspended(plan)
 }
 
-// Whether each timer fired between those times, and none was kept waiting beyond them.
+// Whether each timer fired between those times, and none was kept waiting beyond them. A lag can't
+// make a timer due after the longest Duration, which no run reaches.
 pub spec fn is_delayed_by<Label: Owned + Copy>(plan: [Disturbance], ledger: Ledger<Label>) -> Bool {
   every timer in ledger.timers {
-    earliest(plan, timer) <= timer.due.micros() <= latest(plan, timer) and match timer.status {
-      :pending => ledger.elapsed.micros() <= latest(plan, timer)
-      :fired(at) => earliest(plan, timer) <= at.micros() <= latest(plan, timer)
-      :canceled(at) => at.micros() <= latest(plan, timer)
-    }
+    min(earliest(plan, ledger, timer), 1 << 60) <= timer.due.micros() <= latest(plan, ledger, timer)
+      and match timer.status {
+        :pending => ledger.elapsed.micros() <= latest(plan, ledger, timer)
+        :fired(at) => earliest(plan, ledger, timer) <= at.micros() <= latest(plan, ledger, timer)
+        :canceled(at) => at.micros() <= latest(plan, ledger, timer)
+      }
   }
 }
 
-// What the user's limits promise: a timer is never later than one lateness, and one suspension for
-// each that the run had.
+// What the user's limits promise: a timer is never later than one lateness, one suspension for
+// each that the run had, and one lag if it had any.
 pub spec fn is_lateness_within<Label: Owned + Copy>(limits: Limits, ledger: Ledger<Label>) -> Bool {
   suspensions = ledger.disturbances().count(one => one.kind is :suspension(_))
-  most = limits.max_lateness.micros() + suspensions * limits.max_suspension.micros()
+  lag = if ledger.disturbances().any(one => one.kind is :lag(_)) {
+    limits.max_lag.micros()
+  } else {
+    0
+  }
+
+  most = limits.max_lateness.micros() + lag + suspensions * limits.max_suspension.micros()
   every timer in ledger.timers {
     match timer.status {
       :pending => ledger.elapsed.micros() - timer.deadline.micros() <= most
@@ -84,6 +108,24 @@ pub proof fn delays_are_limited<Label: Owned + Copy>(limits: Limits, ledger: Led
   } by {
     lateness_is_limited(limits, ledger.disturbances(), timer.id)
   }
+
+  lag_is_limited(limits, ledger.disturbances())
+  prove every timer in ledger.timers {
+    lag_met(ledger.history, timer.id) <= total_lag(ledger.disturbances())
+  } by {
+    meets_no_more_than_all(ledger.history, timer.id)
+  }
+}
+
+proof fn meets_no_more_than_all(history: [Entry], id: TimerId) {
+  spec plan = history.flat_map(entry => if entry.action is :disturbed(one) { [one] } else { [] })
+  claim if every one in plan { lag_of(one) >= 0 } { lag_met(history, id) <= total_lag(plan) }
+}
+
+pub proof fn lag_is_limited(limits: Limits, plan: [Disturbance]) {
+  require is_within(limits, plan)
+  claim if not plan.any(one => one.kind is :lag(_)) { total_lag(plan) == 0 }
+  claim 0 <= total_lag(plan) <= limits.max_lag.micros()
 }
 
 proof fn lateness_is_limited(limits: Limits, plan: [Disturbance], id: TimerId) {
@@ -100,7 +142,7 @@ pub proof fn totals_are_limited(limits: Limits, plan: [Disturbance]) {
   claim 0 <= suspended(plan) <= suspensions * limits.max_suspension.micros()
   claim 0
     <= added_time(plan)
-    <= plan.size * (limits.max_lateness.micros() + limits.max_suspension.micros())
+    <= plan.size * (limits.max_lateness.micros() + limits.max_suspension.micros()) + total_lag(plan)
   claim -back * limits.max_jump_back.micros()
     <= calendar_shift(plan)
     <= forward * limits.max_jump_forward.micros()
@@ -116,4 +158,5 @@ pub proof fn nothing_is_clamped(limits: Limits, plan: [Disturbance]) {
     < 1 << 59
 
   totals_are_limited(limits, plan)
+  lag_is_limited(limits, plan)
 }

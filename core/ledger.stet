@@ -1,7 +1,7 @@
 // The record of a run: how much time has elapsed, and what became of each timer. A timer can only
 // fire through a Ledger, so its claims hold whatever the scheduler or the user's program does.
 
-import ./disturbances { Disturbance }
+import ./disturbances { Disturbance, lag_of }
 import ./limits { Span }
 
 // Timers are numbered from 0, in the order in which they were set.
@@ -57,6 +57,11 @@ pub type Ledger<Label: Owned + Copy> {
 
   // No timer is forgotten, and one that has fired or been canceled stays that way.
   claim every method { only_settles(old @timers, @timers) }
+
+  // Only a disturbance changes the lag that a timer has met.
+  claim every method except [note] {
+    every id: TimerId { lag_met(@history, id) == lag_met(old @history, id) }
+  }
 
 internal fn Ledger.new() -> Ledger<Label> {
   claim result.elapsed == 0s and result.timers.is_empty() and result.history.is_empty()
@@ -114,6 +119,12 @@ internal fn Ledger.hold_back(edit self, id: TimerId, delay: Duration) {
 
 // Makes each pending timer that was set with a delay due this much later than it was.
 internal fn Ledger.lag_pending(edit self, lag: Span) {
+  claim @timers.size == old @timers.size and @elapsed == old @elapsed and @history == old @history
+  claim every id, timer in old @timers {
+    lags = timer.status == :pending and timer.deadline > timer.set_at
+    identical(@timers[id], Timer { ..timer, due: if lags { timer.due + lag } else { timer.due } })
+  }
+
   for edit timer in @timers {
     if timer.status is :pending and timer.deadline > timer.set_at { timer.due += lag }
   }
@@ -123,6 +134,10 @@ internal fn Ledger.note(edit self, disturbance: Disturbance) {
   claim @history == old @history + [Entry { at: @elapsed, action: :disturbed(disturbance) }]
   claim @disturbances() == (old self).disturbances() + [disturbance]
   claim identical(@timers, old @timers) and @elapsed == old @elapsed
+  claim every id: TimerId {
+    added = if id >= @timers.size or @is_pending(id) { lag_of(disturbance) } else { 0 }
+    lag_met(@history, id) == lag_met(old @history, id) + added
+  }
 
   @history.push(Entry { at: @elapsed, action: :disturbed(disturbance) })
 }
@@ -162,6 +177,14 @@ pub spec fn Ledger.immediate_firings(self) -> Int {
 }
 
 pub spec fn Ledger.firings(self) -> Int { @history.count(entry => entry.action is :fired(_)) }
+
+// The lag that began before this timer fired or was canceled, in microseconds.
+pub spec fn lag_met(history: [Entry], id: TimerId) -> Int {
+  last = history.last() else return 0
+  earlier = history[..history.size - 1]
+  is_open = times_in(earlier, :fired(id)) == 0 and times_in(earlier, :canceled(id)) == 0
+  lag_met(earlier, id) + if is_open and last.action is :disturbed(one) { lag_of(one) } else { 0 }
+}
 
 spec fn times_in(history: [Entry], action: Action) -> Int {
   history.count(entry => entry.action == action)
