@@ -6,7 +6,7 @@ pub module
 import ./core/choices { is_at_limit }
 import ./core/clock
 import ./core/disturbances
-import ./core/effects { delays_are_limited, is_lateness_within }
+import ./core/effects { delays_are_limited, is_lateness_within, lag_is_exact, lags_once }
 import ./core/excuses
 import ./core/ledger
 import ./core/limits { is_within }
@@ -116,11 +116,13 @@ pub fn replay<State: Owned + Copy, Label: Owned + Copy>(
     result.plan == plan and is_lateness_within(limits, result.ledger)
   }
 
+  claim if succeeds { lags_once(result.ledger) }
   claim (fails :beyond_limits) == not is_within(limits, plan)
 
   if not limits.allows(plan) { fail :beyond_limits }
   replayed = runs.play(program, limits, plan)
   if plan.get(replayed.plan.size) is some(missed) { fail :never_happened(missed) }
   proof delays_are_limited(limits, replayed.ledger)
+  proof lag_is_exact(limits, replayed.ledger)
   replayed
 }

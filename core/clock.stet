@@ -116,6 +116,7 @@ pub fn VirtualClock.set(edit self, take label: Label, after: Duration) -> ignora
   claim result == old @ledger.timers.size and @ledger.is_pending(result)
   claim identical(@ledger.timers[result].label, old label)
   claim @ledger.timers[result].deadline == old @elapsed() + max(after, 0s)
+  claim (@ledger.timers[result].deadline > @ledger.timers[result].set_at) == (after > 0s)
 
   proof totals_are_limited(@limits, @plan[..@applied])
   prove lateness(@plan[..@applied], @ledger.timers.size) == 0

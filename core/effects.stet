@@ -2,7 +2,7 @@
 // count in microseconds, since a Duration's arithmetic is clamped.
 
 import ./disturbances { Disturbance, lag_of }
-import ./ledger { Entry, Ledger, Timer, TimerId, lag_met }
+import ./ledger { Entry, Ledger, Timer, TimerId, firing_meets_lag, lag_met, lags_in }
 import ./limits { Limits, is_within }
 
 // How long the plan holds this timer back.
@@ -86,7 +86,27 @@ pub spec fn is_lateness_within<Label: Owned + Copy>(limits: Limits, ledger: Ledg
   }
 }
 
-// And the calendar is never further from elapsed time than one limit for each jump that way.
+// A lag is never skipped or doubled. A timer with a delay that fires after it began has all of it,
+// once, and any other timer has none. This reads the history, and doesn't rely on `lag_met`.
+pub spec fn lags_once<Label: Owned + Copy>(ledger: Ledger<Label>) -> Bool {
+  every begun, start in ledger.history {
+    every position, firing in ledger.history {
+      if start.action is :disturbed(one)
+          and one.kind is :lag(size)
+          and firing.action is :fired(id) {
+        timer = ledger.timers[id]
+        lag = if begun < position and timer.deadline > timer.set_at { size.micros() } else { 0 }
+        own = lateness(ledger.disturbances(), id)
+        0
+          <= own
+          <= firing.at.micros() - timer.deadline.micros() - lag
+          <= own + suspended(ledger.disturbances())
+      }
+    }
+  }
+}
+
+// The calendar is never further from elapsed time than one limit for each jump that way.
 pub spec fn is_calendar_within<Label: Owned + Copy>(
   limits: Limits,
   ledger: Ledger<Label>,
@@ -115,6 +135,39 @@ pub proof fn delays_are_limited<Label: Owned + Copy>(limits: Limits, ledger: Led
   } by {
     meets_no_more_than_all(ledger.history, timer.id)
   }
+}
+
+pub proof fn lag_is_exact<Label: Owned + Copy>(limits: Limits, ledger: Ledger<Label>) {
+  require is_within(limits, ledger.disturbances()), is_delayed_by(ledger.disturbances(), ledger)
+  claim lags_once(ledger)
+
+  has_one_lag_at_most(limits, ledger.disturbances())
+  history_has_each_lag(ledger.history)
+  prove every timer in ledger.timers { lateness(ledger.disturbances(), timer.id) >= 0 } by {
+    lateness_is_limited(limits, ledger.disturbances(), timer.id)
+  }
+
+  prove every begun, start in ledger.history {
+    every position, firing in ledger.history {
+      if start.action is :disturbed(one)
+          and one.kind is :lag(size)
+          and firing.action is :fired(id) {
+        lag_met(ledger.history, id) == if begun < position { size.micros() } else { 0 }
+      }
+    }
+  } by {
+    firing_meets_lag(ledger, begun, position)
+  }
+}
+
+proof fn has_one_lag_at_most(limits: Limits, plan: [Disturbance]) {
+  require is_within(limits, plan)
+  claim plan.count(one => one.kind is :lag(_)) <= 1
+}
+
+proof fn history_has_each_lag(history: [Entry]) {
+  spec plan = history.flat_map(entry => if entry.action is :disturbed(one) { [one] } else { [] })
+  claim lags_in(history) == plan.count(one => one.kind is :lag(_))
 }
 
 proof fn meets_no_more_than_all(history: [Entry], id: TimerId) {

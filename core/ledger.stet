@@ -182,8 +182,55 @@ pub spec fn Ledger.firings(self) -> Int { @history.count(entry => entry.action i
 pub spec fn lag_met(history: [Entry], id: TimerId) -> Int {
   last = history.last() else return 0
   earlier = history[..history.size - 1]
-  is_open = times_in(earlier, :fired(id)) == 0 and times_in(earlier, :canceled(id)) == 0
-  lag_met(earlier, id) + if is_open and last.action is :disturbed(one) { lag_of(one) } else { 0 }
+  lag_met(earlier, id)
+    + if is_unsettled(earlier, id) and last.action is :disturbed(one) { lag_of(one) } else { 0 }
+}
+
+pub spec fn lags_in(history: [Entry]) -> Int {
+  history.count(entry => entry.action is :disturbed(one) and one.kind is :lag(_))
+}
+
+// If a run has one lag, a timer that fired has met it just if it fired afterward.
+pub proof fn firing_meets_lag<Label: Owned + Copy>(
+  ledger: Ledger<Label>,
+  begun: Size,
+  position: Size,
+) {
+  require begun < ledger.history.size, position < ledger.history.size, lags_in(ledger.history) <= 1
+  claim if ledger.history[begun].action is :disturbed(one)
+      and one.kind is :lag(size)
+      and ledger.history[position].action is :fired(id) {
+    lag_met(ledger.history, id) == if begun < position { size.micros() } else { 0 }
+  }
+
+  if ledger.history[position].action is :fired(id) {
+    meets_only_lag(ledger.history, begun, id)
+    prove is_true_of(ledger.history[position], ledger.timers)
+    prove times_in(ledger.history, :fired(id)) == 1 and times_in(ledger.history, :canceled(id)) == 0
+    prove ledger.history == ledger.history[..begun] + ledger.history[begun..]
+    prove times_in(ledger.history[..begun], :canceled(id)) == 0
+    prove if begun < position { times_in(ledger.history[begun..], :fired(id)) > 0 }
+    prove if begun < position { times_in(ledger.history[..begun], :fired(id)) == 0 }
+    prove if position < begun { times_in(ledger.history[..begun], :fired(id)) > 0 }
+  }
+}
+
+proof fn meets_only_lag(history: [Entry], begun: Size, id: TimerId) {
+  require begun < history.size, lags_in(history) <= 1
+  claim if history[begun].action is :disturbed(one) and one.kind is :lag(size) {
+    lag_met(history, id) == if is_unsettled(history[..begun], id) { size.micros() } else { 0 }
+  }
+
+  meets_no_lag(history[..begun], id)
+  if begun < history.size - 1 { meets_only_lag(history[..history.size - 1], begun, id) }
+}
+
+proof fn meets_no_lag(history: [Entry], id: TimerId) {
+  claim if lags_in(history) == 0 { lag_met(history, id) == 0 }
+}
+
+spec fn is_unsettled(history: [Entry], id: TimerId) -> Bool {
+  times_in(history, :fired(id)) == 0 and times_in(history, :canceled(id)) == 0
 }
 
 spec fn times_in(history: [Entry], action: Action) -> Int {
