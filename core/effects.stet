@@ -143,9 +143,6 @@ pub proof fn lag_is_exact<Label: Owned + Copy>(limits: Limits, ledger: Ledger<La
 
   has_one_lag_at_most(limits, ledger.disturbances())
   history_has_each_lag(ledger.history)
-  prove every timer in ledger.timers { lateness(ledger.disturbances(), timer.id) >= 0 } by {
-    lateness_is_limited(limits, ledger.disturbances(), timer.id)
-  }
 
   prove every begun, start in ledger.history {
     every position, firing in ledger.history {

@@ -205,12 +205,8 @@ pub proof fn firing_meets_lag<Label: Owned + Copy>(
 
   if ledger.history[position].action is :fired(id) {
     meets_only_lag(ledger.history, begun, id)
-    prove is_true_of(ledger.history[position], ledger.timers)
-    prove times_in(ledger.history, :fired(id)) == 1 and times_in(ledger.history, :canceled(id)) == 0
     prove ledger.history == ledger.history[..begun] + ledger.history[begun..]
-    prove times_in(ledger.history[..begun], :canceled(id)) == 0
     prove if begun < position { times_in(ledger.history[begun..], :fired(id)) > 0 }
-    prove if begun < position { times_in(ledger.history[..begun], :fired(id)) == 0 }
     prove if position < begun { times_in(ledger.history[..begun], :fired(id)) > 0 }
   }
 }
