@@ -1,5 +1,5 @@
 # awkward
-Code with timeouts often passes on a perfect fake clock and fails on a real one. This Stet package runs your timer-driven code on a virtual clock: on time first, and then with late timers, swapped ties, suspensions and jumps in the calendar. It reports which small disturbances break your check, leave timers running, or start a loop that never lets time advance.
+Code with timeouts often passes on a perfect fake clock and fails on a real one. This Stet package runs your timer-driven code on a virtual clock: on time first, and then with late timers, swapped ties, suspensions, jumps in the calendar and, if you ask, a lag on every timer. It reports which small disturbances break your check, leave timers running, or start a loop that never lets time advance.
 
 Add it with `stet add PATH/TO/THIS/FOLDER testing/awkward`. It uses no ports, so it needs no grants.
 
@@ -89,14 +89,56 @@ That test fails too:
 - A finding's `left_running()` has the timers that its sentence names and counts. It's empty in a finding of any other problem.
 - Labels only need `==` if you give a list.
 
+## Lag
+On a busy machine every timer is a little late, and code that sets each timer from the one before falls further and further behind. Lateness holds back one timer at a time, so it misses that. **Turn lag on, with `max_lag`, when a chain of waits has to keep up with something else:** polls or retries under a timeout, a lease that's renewed in steps, or ticks that are counted as time. It's off by default.
+
+```stet
+import testing/awkward { Event, Limits, Program, TimerId, VirtualClock }
+
+type Alarm = poll | give_up
+data Job { give_up: TimerId = 0, polls: Int = 0, has_given_up: Bool = false }
+
+fn step(edit job: Job, event: Event<Alarm>, edit clock: VirtualClock<Alarm>) {
+  match event {
+    :start => {
+      job.give_up = clock.set(:give_up, after: 2200ms)
+      clock.set(:poll, after: 100ms)
+    }
+    :fired(:poll, _) => {
+      job.polls += 1
+      if job.polls < 20 { clock.set(:poll, after: 100ms) } else { clock.cancel(job.give_up) }
+    }
+    :fired(:give_up, _) => job.has_given_up = true
+  }
+}
+
+test "twenty polls fit in the timeout" {
+  program = Program { start: Job {}, step }
+  limits = Limits { ..Limits.calm(10s), max_lag: 20ms }
+  expect awkward.explore(program, limits, job => not job.has_given_up).summary() == "no problems"
+}
+```
+That test finds the drift:
+```
+10 findings from 121 plans:
+- If timers start to lag by 10.527ms just before poll (#1, deadline 100ms), the check fails.
+  To replay it: [Disturbance { timer: 1, kind: :lag(10.527ms) }]
+  And 9 more like it, at other timers.
+```
+- A lag begins just before the timer that it names would fire, and lasts for the rest of the run. Each pending timer becomes due that much later, and each that's set afterward is due that long after its deadline. Deadlines don't change.
+- A timer that's set with no delay, or a negative one, never lags.
+- A run has one lag at most, which counts as one disturbance. Lateness adds to it. A timer that's overdue after a suspension, even counting its lag, doesn't wait any longer.
+- **Leave room in `run_for`.** A lag lengthens the run by its size just once, however many timers it delays. Work that no longer fits runs out of time, and is judged like any run that does: your check sees it unfinished, and its timers are left running unless a service's rules excuse them.
+
 ## Limits
 | Field | Default | What it limits |
 |-|-|-|
-| `run_for` | required | A run's elapsed time, not counting lateness and suspensions |
+| `run_for` | required | A run's elapsed time, to which each lateness, suspension and lag adds its size once |
 | `max_lateness` | 50ms | How long one timer is held back, while the others go on |
 | `swaps_ties` | true | Whether a timer may go before another that's due at the same time |
 | `max_suspension` | 1m | How long nothing fires, while both clocks go on |
 | `max_jump_forward`, `max_jump_back` | 1h | How far the calendar moves in one jump. A sleep that stops elapsed time is a jump forward |
+| `max_lag` | 0s (off) | How late every timer with a delay is, from some firing on |
 | `max_disturbances` | 1 | How many of those one run may have |
 | `max_immediate_firings` | 10,000 | How many timers may be set and fired at one instant, before the run is `:stalled` |
 | `max_firings` | 1,000,000 | How many timers may fire in a run, before it's a `:runaway` |
@@ -108,6 +150,8 @@ That test fails too:
 
 ## What the search covers
 It disturbs every firing, but **it samples the sizes, so "no problems" isn't a proof.** It tries each limit, the powers of ten below it, the delays that reach or just pass another timer's deadline, and the jump back to the step before. Those deadlines include the ones that are only set because a timer is late, such as a retry's, so a late timer is tried in every place among the others that it can reach, unless its longest lateness gets the run cut off, which is reported. It then shrinks what fails by bisection, to the microsecond. A failure that needs some other narrow range of sizes can be missed, such as a suspension before a request that makes its reply land between two other timers.
+
+**A lag is only tried at `max_lag` and the powers of ten below it,** and isn't aimed at any deadline. **All lagging timers lag alike,** so it doesn't find what needs a lag that varies from timer to timer, or one that ends.
 
 **A problem hides others of its kind that need more disturbances,** until it's mended. So a timer that's left running on time hides a different one that lateness leaves. An excused timer is no problem, so it hides nothing.
 
@@ -126,13 +170,14 @@ These are proved for a step function that makes any calls to the clock in any or
 - Every timer that was set stays in the ledger as fired, canceled or pending, and `pending()` lists just the pending ones. The history has each setting, firing and canceling once, and each disturbance in order.
 
 **Disturbances**
-- Every reported plan is within your limits, and has no disturbance twice on one timer. `replay` says that a plan is beyond the limits just when it is. When it says that a disturbance never happened is only tested.
-- A timer that fires is late by the lateness that it was given, and beyond that by no more than the run's suspensions. So it's never later than `max_lateness`, plus `max_suspension` for each suspension in the run, and no timer is left waiting longer.
+- Every reported plan is within your limits, with one lag at most and no disturbance twice on one timer. `replay` says that a plan is beyond the limits just when it is. When it says that a disturbance never happened is only tested.
+- A timer that fires is late by the lateness that it was given plus its lag, and beyond that by no more than the run's suspensions. So it's never later than `max_lateness`, plus `max_lag` if the run has a lag, plus `max_suspension` for each suspension in the run, and no timer is left waiting longer.
+- A lag is never skipped or doubled. A timer with a delay that fires after the lag began has all of it, once. One that fired before, or that has no delay, has none.
 - The calendar reads its start, plus elapsed time, plus the jumps so far. So it's never off by more than one limit for each jump in that direction.
 
 **Endings**
 - A run ends, as long as each of your steps does.
-- It's only idle when no timer is pending, and only out of time when none is due within `run_for`, plus its lateness and suspensions. It's only stalled or a runaway when it has reached that limit, and it never passes one.
+- It's only idle when no timer is pending, and only out of time when none is due within `run_for`, plus its lateness, its suspensions and its lag, counted once. It's only stalled or a runaway when it has reached that limit, and it never passes one.
 
 **Timers left running**
 - When a service with a list runs out of time, each pending timer is either excused by an entry of its own or left running, and never both. Of the timers with a label, as many are excused as the list has entries for it, starting with the first that was set.
@@ -140,7 +185,7 @@ These are proved for a step function that makes any calls to the clock in any or
 
 **The search**
 - Replaying a finding succeeds, and gives the problem that was reported, with the same timers pending. If that problem is timers left running, they're the same ones.
-- A problem that shows on time is reported. So is one that a single lateness, suspension or jump causes when it's as large as its limit, at any timer that fires on time, unless the run on time was stalled or a runaway. That's for a disturbance that `replay` accepts, and it's only tested that it accepts each one that can happen.
+- A problem that shows on time is reported. So is one that a single lateness, suspension, jump or lag causes when it's as large as its limit, at any timer that fires on time, unless the run on time was stalled or a runaway. That's for a disturbance that `replay` accepts, and it's only tested that it accepts each one that can happen.
 - If any plan that the search lists causes a problem, at any depth, the report has that problem. That doesn't say which plans it's reported for.
 - `passed()` is true just when the report has no problem of any kind.
 
@@ -150,7 +195,7 @@ These are proved for a step function that makes any calls to the clock in any or
 
 ## What's only tested
 - **The clock,** against a plain model on generated programs: the order of ties and overdue timers, swaps, `finish`, and that a disturbance happens when it gets its chance.
-- **Which plans are tried,** against a search that replays every plan of up to three disturbances, on programs so small that no size is skipped. That covers swaps, combinations, services with lists, that each distinct finding is reported once, and that a run that was cut off isn't disturbed further. The sizes below each limit are compared with a plain list of those promised above, and the places that a late timer reaches with a replay of every lateness.
+- **Which plans are tried,** against a search that replays every plan of up to three disturbances, on programs so small that no size is skipped. That covers swaps, lags, combinations, services with lists, that each distinct finding is reported once, and that a run that was cut off isn't disturbed further. The sizes below each limit are compared with a plain list of those promised above, and the places that a late timer reaches with a replay of every lateness.
 - **Shrinking.** Examples check that each disturbance in a plan is shrunk, and generated programs check that a finding goes away when its last one is a microsecond smaller. Bisection may not find the smallest size of all, if a problem comes and goes as the size grows.
 - **That a step can't copy its clock, make another or reach inside it,** even in a test. The compiler refuses those, and test/one_clock.sh tries each way.
 - **That a program with no list can use labels that have no `==`,** by an example.
