@@ -1,7 +1,7 @@
 # Notes
 
 ## Open questions about the spec
-None.
+- **What should a finding say when its round sizes can't be reported?** Rounding up can take a size past its limit, or give a plan that no longer happens or no longer causes the problem. That would break rule 5 or 6, and dropping the finding would break rule 16. So for now that finding keeps all of its shrunk sizes, even one that could have been rounded by itself. The other findings are still rounded.
 
 ## Rules that must always hold
 1. No timer fires before its deadline.
@@ -19,6 +19,8 @@ None.
 13. The lag on any one timer is never skipped and never doubled. Once it has begun, no timer with a delay fires sooner than its deadline plus the lag. None fires later than that by more than its own lateness and the run's suspensions.
 14. If a lag as large as my limit, begun at any firing of a run on time that wasn't cut off, causes a problem, the report has that problem.
 15. With lag off, it has no effect on my reports, on how many plans are tried, or on how long they take.
+16. Rounding never adds, drops or reorders a finding, or changes the count of plans.
+17. With rounding off, it has no effect on my reports, or on how long they take.
 
 ## Other rules
 - Time is counted in microseconds, and stands still during a step.
@@ -41,6 +43,9 @@ None.
 - Sizes are sampled. A delay is aimed so that the disturbed timer meets other deadlines, but not so that the timers it goes on to set do.
 - A check that fails on time is reported just once, and the search goes on for the other problems.
 - A run that's stalled or a runaway isn't checked or disturbed further. If that happens on time, there's no search. If it happens when a timer is as late as it may be, smaller sizes aren't aimed at that run's deadlines.
-- Plans that cause the same problem and differ only in their sizes are reported once. A summary shows the smallest finding for each problem and sequence of kinds, and counts the rest.
+- Plans that cause the same problem and differ only in their sizes are reported once. A summary shows the smallest finding for each problem and sequence of kinds, and counts the rest. It goes by the total of the sizes that are reported, and a tie goes to the first in the report.
+- With `round_to`, a finding is shrunk, and then each of its sizes is rounded up to a whole multiple of the unit, unless that would break rule 5 or 6. Its plan, its sentence and its "To replay it" line have the same sizes. Deadlines, the times in a timeline and a plan that I give to a replay aren't rounded.
+- A rounded finding's timers and deadlines are those of the run with its round sizes. So it may leave other timers running than the shrunk sizes would.
+- `round_to` can't be negative, and doesn't count toward the calendar's range.
 - A jump in the calendar lasts for the rest of the run.
 - Canceling an id that the run never gave out panics, and so does making limits that could take the calendar more than 18,000 years from 1970.
