@@ -40,6 +40,11 @@ internal fn Disturbance.resized(self, size: Duration) -> Disturbance {
   Disturbance { timer: @timer, kind }
 }
 
+// Rounds its size up to a whole multiple of the unit. A unit of 0s leaves it as it is.
+internal fn Disturbance.rounded_up(self, unit: Duration) -> Disturbance {
+  if unit > 0s and @size() is some(size) { @resized(size.round_up(unit)) } else { self }
+}
+
 // Two disturbances have the same shape if they differ only in size.
 internal fn Disturbance.shape(self) -> Disturbance { @resized(0s) }
 

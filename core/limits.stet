@@ -27,6 +27,8 @@ pub data Limits {
   max_immediate_firings: Size = 10_000,
   // A run is cut off after this many firings, since its record has to fit in memory.
   max_firings: Size = 1_000_000,
+  // A finding's sizes are rounded up to whole multiples of this, if it still replays with them.
+  round_to: Span = 0s,
 }
   where (starts_at - Moment.epoch()).abs()
         + run_for

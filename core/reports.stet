@@ -58,7 +58,7 @@ pub fn Finding.describe<Label: Owned + Copy + Shown>(self) -> Text { wording.des
 pub type Report<Label: Owned + Copy> {
   pub readonly limits: Limits,
   pub readonly findings: List<Finding<Label>> = [],
-  // How many plans were tried, counting the empty one, but not those tried to shrink a finding.
+  // How many plans were tried, counting the empty one, but not those to shrink or round a finding.
   pub readonly plans_tried: Size = 0,
 }
   claim every finding in @findings { is_within(@limits, finding.plan) }

@@ -238,6 +238,15 @@ fn smallest_finding<State: Owned + Copy, Label: Owned + Copy>(
   }
 
   smallest = shrink(program, limits, check, problem, plan)
+
+  // Larger sizes may pass a limit or miss the problem, so the round plan has to be run too.
+  round = smallest.map(one => one.rounded_up(limits.round_to))
+  if round != smallest
+      and attempt(program, limits, round) is some(run)
+      and problems(program, run, check).has(problem) {
+    return Finding.of(problem, program, run)
+  }
+
   Finding.of(
     problem,
     program,

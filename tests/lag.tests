@@ -149,6 +149,14 @@ test "the search finds lateness that adds up" {
   expect awkward.explore(chain(), Limits { ..one_lag, max_lag: 10ms }, is_in_time).passed()
 }
 
+test "each lag that's found can be rounded" {
+  report = awkward.explore(chain(), Limits { ..one_lag, round_to: 1ms }, is_in_time)
+  sizes = [11ms, 12ms, 12ms, 13ms, 14ms, 15ms, 16ms, 17ms, 19ms, 20ms]
+  expect report.plans_tried == 121
+  expect found(report)
+    == List.filled_by(10, n => (Problem.check_failed, [at(n + 1, :lag(sizes[n]))].list()))
+}
+
 fn tick_on_the_second(edit ticks: Int, event: Event<Text>, edit clock: VirtualClock<Text>) {
   if event is :fired(_, _) { ticks += 1 }
   clock.set("tick", 1s - clock.elapsed() % 1s)

@@ -141,6 +141,7 @@ test "the default limits are those that README.md gives" {
     max_disturbances: 1,
     max_immediate_firings: 10_000,
     max_firings: 1_000_000,
+    round_to: 0s,
   }
 
   expect "{a_minute.starts_at}" == "2000-01-01T00:00:00.000Z"

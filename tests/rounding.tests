@@ -1,0 +1,216 @@
+// Findings in round numbers.
+import awkward { Disturbance, Event, Limits, Problem, Program, Report, TimerId, VirtualClock }
+import sim
+import tasks
+import ./programs { alarms, at }
+import ./scripts { scripted }
+
+const usual = Limits { run_for: 10s }
+const calm = Limits.calm(10s)
+const only_late = Limits { ..calm, max_lateness: 50ms }
+
+fn plans<Label: Owned + Copy>(report: Report<Label>) -> List<List<Disturbance>> {
+  report.findings.map(finding => finding.plan)
+}
+
+data Call { timeout: TimerId = 0, has_timed_out: Bool = false }
+
+// It sets these timers in order, and the reply cancels the timeout.
+fn call(
+  timers: List<(Text, Duration)> = [("reply", 970ms), ("timeout", 1s)],
+) -> Program<Call, Text> {
+  Program { start: Call {}, step: call_step(_, _, _, timers) }
+}
+
+fn call_step(
+  edit state: Call,
+  event: Event<Text>,
+  edit clock: VirtualClock<Text>,
+  timers: [(Text, Duration)],
+) {
+  match event {
+    :start => for (label, delay) in timers {
+      id = clock.set(label, delay)
+      if label == "timeout" { state.timeout = id }
+    }
+    :fired("reply", _) => clock.cancel(state.timeout)
+    :fired(_, _) => state.has_timed_out = true
+  }
+}
+
+fn is_in_time(state: Call) -> Bool { not state.has_timed_out }
+
+test "a finding's plan, its sentence and the line that replays it have the same round size" {
+  (round_to, size, words): (Duration, Duration, Text) = each(
+    (1ms, 31ms, "31ms"),
+    (7ms, 35ms, "35ms"),
+    (10ms, 40ms, "40ms"),
+    (1us, 30_001us, "30.001ms"),
+    (0s, 30_001us, "30.001ms"),
+  )
+
+  report = awkward.explore(call(), Limits { ..usual, round_to }, is_in_time)
+  expect plans(report) == [[at(0, :late(size))]]
+  expect report.summary().lines() == [
+    "1 finding from 44 plans:",
+    "- If reply (#0, deadline 970ms) is {words} late, the check fails.",
+    "  To replay it: [Disturbance \{ timer: 0, kind: :late({words}) \}]",
+  ]
+}
+
+test "a size that's already a multiple stays" {
+  program = call([("timeout", 1s), ("reply", 970ms)])
+  report = awkward.explore(program, Limits { ..usual, round_to: each(1ms, 10ms) }, is_in_time)
+  expect plans(report) == [[at(1, :late(30ms))]]
+}
+
+test "suspensions and both jumps are rounded up" {
+  report = awkward.explore(scripted([[:set(1)]], 1s), Limits { ..usual, round_to: 1s }, seen => {
+    0s <= seen.readings[0].2 - usual.starts_at <= 3500ms
+  })
+
+  expect plans(report)
+    == [[at(0, :suspension(3s))], [at(0, :jump_forward(3s))], [at(0, :jump_back(2s))]]
+}
+
+test "a swap has no size to round" {
+  limits = Limits {
+    ..calm,
+    max_suspension: 1m,
+    swaps_ties: true,
+    max_disturbances: 2,
+    round_to: 100ms,
+  }
+
+  report = awkward.explore(call([("reply", 250ms), ("timeout", 1s)]), limits, is_in_time)
+  expect plans(report) == [[at(0, :suspension(800ms)), at(0, :overtaken_by(1))]]
+}
+
+// The check fails if the one timer is over 20 ms late, and the calendar is over 2.5 s ahead.
+fn late_and_ahead(max_lateness: Duration) -> List<List<Disturbance>> {
+  limits = Limits {
+    ..calm,
+    max_lateness,
+    max_jump_forward: 1h,
+    max_disturbances: 2,
+    round_to: 10ms,
+  }
+
+  plans(awkward.explore(scripted([[:set(1)]], 1s), limits, seen => {
+    (_, elapsed, now) = seen.readings[0]
+    elapsed <= 1020ms or now - limits.starts_at - elapsed <= 2500ms
+  }))
+}
+
+test "each size in a plan is rounded" {
+  (late, jump) = (at(0, :late(30ms)), at(0, :jump_forward(2510ms)))
+  expect late_and_ahead(50ms) == [[late, jump], [jump, late]]
+}
+
+test "a summary picks by the sizes that are reported, and a tie goes to the first" {
+  (round_to, a, b, shown): (Duration, Duration, Duration, Text) = each(
+    (1ms, 19ms, 13ms, "b (#1, deadline 200ms) is 13ms late"),
+    (10ms, 20ms, 20ms, "a (#0, deadline 100ms) is 20ms late"),
+  )
+
+  program = alarms([("a", 100ms), ("b", 200ms)])
+  report = awkward.explore(program, Limits { ..only_late, round_to }, diary => {
+    diary[0].1 <= 118ms and diary[1].1 <= 212ms
+  })
+
+  expect plans(report) == [[at(0, :late(a))], [at(1, :late(b))]]
+  expect report.summary().lines()[1] == "- If {shown}, the check fails."
+}
+
+test "a replay and its timeline aren't rounded" {
+  run = awkward.replay(call(), Limits { ..usual, round_to: 10ms }, [at(0, :late(30_001us))])
+  expect run.ledger.timers[0].status == :fired(1_000_001us)
+  expect run.timeline().lines()[2..5] == [
+    "     970ms  ! reply (#0, deadline 970ms) is 30.001ms late",
+    "        1s  fire timeout (#1, deadline 1s)",
+    " 1.000001s  fire reply (#0, deadline 970ms)",
+  ]
+}
+
+// Once it's over 20 ms late, it ticks for ever with this period. From `until` on, it stalls.
+fn tick_if_late(
+  edit _state: Int,
+  event: Event<Text>,
+  edit clock: VirtualClock<Text>,
+  period: Duration,
+  until: Duration,
+) {
+  match event {
+    :start => clock.set("wake", 1s)
+    :fired("wake", _) if clock.elapsed() <= 1020ms => {}
+    :fired(_, _) => clock.set("tick", if clock.elapsed() < until { period } else { 0s })
+  }
+}
+
+test "every kind of problem is rounded, and has the timers of the run with its round size" {
+  (period, problem, deadline): (Duration, Problem, Duration) = each(
+    (1h + 7us, :left_running, 3_601_030_007us),
+    (0s, :stalled, 1030ms),
+    (1us, :runaway, 1_030_009us),
+  )
+
+  program = Program { start: 0, step: tick_if_late(_, _, _, period, 1m) }
+  limits = Limits { ..only_late, max_immediate_firings: 5, max_firings: 9, round_to: 10ms }
+  report = awkward.explore(program, limits, _ => true)
+  expect plans(report) == [[at(0, :late(30ms))]] and report.has(problem)
+  expect report.findings[0].pending.map(timer => timer.deadline) == [deadline]
+}
+
+test "a size is rounded as far as its limit, but never past it" {
+  longest = Duration.from_seconds(Int.max_value())
+  (max_lateness, round_to, size): (Duration, Duration, Duration) = each(
+    (40ms, 10ms, 40ms),
+    (40ms - 1us, 10ms, 30_001us),
+    (50ms, 1s, 30_001us),
+    (50ms, longest, 30_001us),
+  )
+
+  report = awkward.explore(call(), Limits { ..usual, max_lateness, round_to }, is_in_time)
+  expect plans(report) == [[at(0, :late(size))]]
+}
+
+test "a plan keeps all of its shrunk sizes if one can't be rounded" {
+  (late, jump) = (at(0, :late(20_001us)), at(0, :jump_forward(2_500_001us)))
+  expect late_and_ahead(25ms) == [[late, jump], [jump, late]]
+}
+
+test "a finding keeps its shrunk size if the round one passes, and others are still rounded" {
+  program = alarms([("a", 1s), ("b", 1_023_456us), ("c", 2s)])
+  report = awkward.explore(program, Limits { ..only_late, round_to: 1ms }, diary => {
+    diary[0].1 != diary[1].1 and diary[2].1 <= 2023ms
+  })
+
+  expect plans(report) == [[at(0, :late(23_456us))], [at(2, :late(24ms))]]
+
+  // The first is now the smaller of the two.
+  expect report.summary().lines()[1]
+    == "- If a (#0, deadline 1s) is 23.456ms late, the check fails."
+}
+
+test "a finding keeps its shrunk size if the round one only causes another problem" {
+  program = Program { start: 0, step: tick_if_late(_, _, _, 1h, 1120ms) }
+  limits = Limits { ..calm, max_lateness: 200ms, round_to: 150ms }
+  report = awkward.explore(program, limits, _ => true)
+  expect report.findings.map(finding => (finding.problem, finding.plan))
+    == [(:left_running, [at(0, :late(20_001us))]), (:stalled, [at(0, :late(150ms))])]
+}
+
+test "a finding keeps its shrunk size if the round one would miss the tie that it swaps" {
+  program = alarms([("a", 1s), ("b", 1_023_456us)])
+  limits = Limits { ..only_late, swaps_ties: true, max_disturbances: 2, round_to: 1ms }
+  report = awkward.explore(program, limits, diary => diary[1] != ("a", 1_023_456us))
+  expect plans(report) == [[at(0, :late(23_456us)), at(0, :overtaken_by(1))]]
+}
+
+test "a negative unit is refused" {
+  sim.allow_panics(1)
+  round_to = each(-1us, -1s)
+  expect tasks.isolated(() => Limits { ..usual, round_to }) fails tasks.StopReport { .. }
+}
+
+expect usual.round_to == 0s and calm.round_to == 0s
