@@ -1,6 +1,7 @@
 // The ways in which a real clock differs from a perfect one.
 
 import ./ledger { TimerId }
+import ./limits { calendar_range }
 
 // Something that happens just as a timer is about to fire.
 pub data Disturbance { timer: TimerId, kind: Kind }
@@ -42,11 +43,34 @@ internal fn Disturbance.resized(self, size: Duration) -> Disturbance {
 
 // Rounds its size up to a whole multiple of the unit. A unit of 0s leaves it as it is.
 internal fn Disturbance.rounded_up(self, unit: Duration) -> Disturbance {
+  claim if unit == 0s { result == self }
+
+  // No limit allows a size beyond the calendar's range, where a multiple might not fit.
+  claim if unit > 0s and (@size() else 0s) <= calendar_range { is_rounded_up(self, result, unit) }
+
   if unit > 0s and @size() is some(size) { @resized(size.round_up(unit)) } else { self }
 }
 
 // Two disturbances have the same shape if they differ only in size.
 internal fn Disturbance.shape(self) -> Disturbance { @resized(0s) }
+
+// Whether `round` is the same disturbance, at the least multiple of the unit that isn't smaller.
+spec fn is_rounded_up(one: Disturbance, round: Disturbance, unit: Duration) -> Bool {
+  round.timer == one.timer and match one.kind {
+    :late(size) => round.kind is :late(to) and is_next_multiple(size, to, unit)
+    :overtaken_by(_) => round.kind == one.kind
+    :suspension(size) => round.kind is :suspension(to) and is_next_multiple(size, to, unit)
+    :jump_forward(size) => round.kind is :jump_forward(to) and is_next_multiple(size, to, unit)
+    :jump_back(size) => round.kind is :jump_back(to) and is_next_multiple(size, to, unit)
+    :lag(size) => round.kind is :lag(to) and is_next_multiple(size, to, unit)
+  }
+}
+
+spec fn is_next_multiple(size: Duration, to: Duration, unit: Duration) -> Bool {
+  unit > 0s
+    and to.micros() % unit.micros() == 0
+    and size.micros() <= to.micros() < size.micros() + unit.micros()
+}
 
 // The size of a lag, in microseconds. Any other kind counts as 0.
 pub spec fn lag_of(one: Disturbance) -> Int {

@@ -5,7 +5,7 @@ import ./disturbances { Disturbance, Kind }
 pub type Span = Duration where it >= 0s
 
 // A Moment is clamped a little beyond this distance from 1970, and would then be wrong.
-const calendar_range = 24h * 365 * 18_000
+internal const calendar_range = 24h * 365 * 18_000
 
 // Each limit on a disturbance is the most that one of them may be, and 0s turns that kind off.
 pub data Limits {

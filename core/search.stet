@@ -237,6 +237,12 @@ fn smallest_finding<State: Owned + Copy, Label: Owned + Copy>(
     is_repeatable(program, limits, check, result)
   }
 
+  // It has the round sizes just when those cause the problem within the limits.
+  claim if shrink(program, limits, check, problem, plan) returns shrunk {
+    rounded = shrunk.map(one => one.rounded_up(limits.round_to))
+    result.plan == if causes(program, limits, check, rounded, problem) { rounded } else { shrunk }
+  }
+
   smallest = shrink(program, limits, check, problem, plan)
 
   // Larger sizes may pass a limit or miss the problem, so the round plan has to be run too.
