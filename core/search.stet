@@ -179,8 +179,15 @@ fn try_one_more<State: Owned + Copy, Label: Owned + Copy>(
           continue
         }
 
+        spec before_finding = report.findings
+
         // allow(slow-guard): it loops over one plan, once for each finding.
         report.add(smallest_finding(program, limits, check, problem, plan))
+
+        // Each entry in `reported` still has a finding, and so does the new one.
+        prove every p: Problem {
+          if p == problem or is_reported(before_finding, p) { is_reported(report.findings, p) }
+        }
       }
 
       prove is_covered(program, limits, check, plan, report.findings)
