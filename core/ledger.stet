@@ -206,6 +206,8 @@ pub proof fn firing_meets_lag<Label: Owned + Copy>(
   if ledger.history[position].action is :fired(id) {
     meets_only_lag(ledger.history, begun, id)
     prove ledger.history == ledger.history[..begun] + ledger.history[begun..]
+
+    // The firing is in the part after the lag began, or else in the part before.
     prove if begun < position { times_in(ledger.history[begun..], :fired(id)) > 0 }
     prove if position < begun { times_in(ledger.history[..begun], :fired(id)) > 0 }
   }
