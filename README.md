@@ -143,10 +143,23 @@ That test finds the drift:
 | `max_immediate_firings` | 10,000 | How many timers may be set and fired at one instant, before the run is `:stalled` |
 | `max_firings` | 1,000,000 | How many timers may fire in a run, before it's a `:runaway` |
 
-`starts_at` sets the calendar, which otherwise starts at 2000-01-01. To turn on just some kinds, write `Limits { ..Limits.calm(10s), max_lateness: 5ms }`.
+`starts_at` sets the calendar, which otherwise starts at 2000-01-01, and `round_to` gives findings in round numbers. To turn on just some kinds, write `Limits { ..Limits.calm(10s), max_lateness: 5ms }`.
 
 - **Limits apply to each disturbance, not to their total.** So several suspensions with no step between them can together last longer than `max_suspension`, and two jumps can move the calendar twice as far as one.
 - **Timers that became overdue in a suspension are tied,** whatever their deadlines. So a suspension and then a swap can fire a timeout before a reply that was due long before it.
+
+## Round numbers
+Findings are exact to the microsecond, unless you set `round_to` to the unit that you prefer. It's 0s (off) by default and in calm limits. It can't be negative, and needn't be a power of ten. With `Limits { run_for: 10s, round_to: 1ms }`, the first example gives:
+```
+1 finding from 44 plans:
+- If reply (#0, deadline 970ms) is 31ms late, the check fails.
+  To replay it: [Disturbance { timer: 0, kind: :late(31ms) }]
+```
+- A finding is shrunk as usual, and then each lateness, suspension, jump and lag in its plan is rounded up to a whole multiple of the unit. A size that's already a multiple stays.
+- **A finding keeps all of its exact sizes if the round ones wouldn't replay it:** if one would pass its limit, if a disturbance would no longer happen, or if the problem would go away. So with `max_lateness: 35ms` and a unit of 10ms, that reply is still 30.001ms late. A limit that's a multiple of the unit is never passed.
+- A rounded finding describes the run with its round sizes, so its timers and their deadlines are the ones that a replay gives. Deadlines, the times in a timeline and a plan that you give to `replay` aren't rounded.
+- You get the same findings in the same order, from the same count of plans. Rounding costs at most one more run for each finding.
+- A summary picks the smallest finding of each sort by the sizes that are reported, and a tie goes to the first. So it may show another finding than it does with rounding off.
 
 ## What the search covers
 It disturbs every firing, but **it samples the sizes, so "no problems" isn't a proof.** It tries each limit, the powers of ten below it, the delays that reach or just pass another timer's deadline, and the jump back to the step before. Those deadlines include the ones that are only set because a timer is late, such as a retry's, so a late timer is tried in every place among the others that it can reach, unless its longest lateness gets the run cut off, which is reported. It then shrinks what fails by bisection, to the microsecond. A failure that needs some other narrow range of sizes can be missed, such as a suspension before a request that makes its reply land between two other timers.
@@ -184,9 +197,10 @@ These are proved for a step function that makes any calls to the clock in any or
 - If a service with no list runs out of time, none is left running. After `finish`, or when any other program runs out of time, every pending timer is, whatever the list says. A run that's stalled or a runaway has none.
 
 **The search**
-- Replaying a finding succeeds, and gives the problem that was reported, with the same timers pending. If that problem is timers left running, they're the same ones.
+- Replaying a finding succeeds, whether or not it's rounded, and gives the problem that was reported, with the same timers pending. If that problem is timers left running, they're the same ones.
 - A problem that shows on time is reported. So is one that a single lateness, suspension, jump or lag causes when it's as large as its limit, at any timer that fires on time, unless the run on time was stalled or a runaway. That's for a disturbance that `replay` accepts, and it's only tested that it accepts each one that can happen.
 - If any plan that the search lists causes a problem, at any depth, the report has that problem. That doesn't say which plans it's reported for.
+- When a finding is made from a shrunk plan, it gets the round sizes just when that plan, rounded, is within your limits, all happens and causes the problem. Otherwise, or with rounding off, it gets the shrunk ones. A round size is the least multiple of the unit that isn't smaller. That the search makes each finding this way is only tested.
 - `passed()` is true just when the report has no problem of any kind.
 
 ## What's checked at run time
@@ -196,7 +210,8 @@ These are proved for a step function that makes any calls to the clock in any or
 ## What's only tested
 - **The clock,** against a plain model on generated programs: the order of ties and overdue timers, swaps, `finish`, and that a disturbance happens when it gets its chance.
 - **Which plans are tried,** against a search that replays every plan of up to three disturbances, on programs so small that no size is skipped. That covers swaps, lags, combinations, services with lists, that each distinct finding is reported once, and that a run that was cut off isn't disturbed further. The sizes below each limit are compared with a plain list of those promised above, and the places that a late timer reaches with a replay of every lateness.
-- **Shrinking.** Examples check that each disturbance in a plan is shrunk, and generated programs check that a finding goes away when its last one is a microsecond smaller. Bisection may not find the smallest size of all, if a problem comes and goes as the size grows.
+- **Shrinking.** Examples check that each disturbance in a plan is shrunk, and generated programs check that an unrounded finding goes away when its last one is a microsecond smaller. Bisection may not find the smallest size of all, if a problem comes and goes as the size grows.
+- **That rounding changes no finding's problem or place in the report, nor the count of plans.** Generated programs compare each rounded report with the exact one, rounded in a plain way.
 - **That a step can't copy its clock, make another or reach inside it,** even in a test. The compiler refuses those, and test/one_clock.sh tries each way.
 - **That a program with no list can use labels that have no `==`,** by an example.
-- **The words** of summaries and timelines, and the default limits, by examples. Generated programs check that a summary says "no problems" just when there are none.
+- **The words** of summaries and timelines, which finding a summary picks, and the default limits, by examples. Generated programs check that a summary says "no problems" just when there are none.
