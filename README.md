@@ -186,21 +186,26 @@ These are proved for a step function that makes any calls to the clock in any or
 - Every reported plan is within your limits, with one lag at most and no disturbance twice on one timer. `replay` says that a plan is beyond the limits just when it is. When it says that a disturbance never happened is only tested.
 - A timer that fires is late by the lateness that it was given plus its lag, and beyond that by no more than the run's suspensions. So it's never later than `max_lateness`, plus `max_lag` if the run has a lag, plus `max_suspension` for each suspension in the run, and no timer is left waiting longer.
 - A lag is never skipped or doubled. A timer with a delay that fires after the lag began has all of it, once. One that fired before, or that has no delay, has none.
+- For a suspension, the proofs only limit how much delay it adds. It's only tested that it really holds timers up, and that no extra lag hides in that delay. What a swap does is only tested too.
 - The calendar reads its start, plus elapsed time, plus the jumps so far. So it's never off by more than one limit for each jump in that direction.
 
 **Endings**
 - A run ends, as long as each of your steps does.
 - It's only idle when no timer is pending, and only out of time when none is due within `run_for`, plus its lateness, its suspensions and its lag, counted once. It's only stalled or a runaway when it has reached that limit, and it never passes one.
+- It's only tested that a run never ends as finished unless your step called `finish`.
 
 **Timers left running**
 - When a service with a list runs out of time, each pending timer is either excused by an entry of its own or left running, and never both. Of the timers with a label, as many are excused as the list has entries for it, starting with the first that was set.
 - If a service with no list runs out of time, none is left running. After `finish`, or when any other program runs out of time, every pending timer is, whatever the list says. A run that's stalled or a runaway has none.
 
 **The search**
+
+A *problem* here is one of four kinds: a failed check, timers left running, a stall or a runaway. It's *reported* if the report has some finding of that kind. **That isn't a finding for each bug:** if two timers can leak, the report may name only one.
 - Replaying a finding succeeds, whether or not it's rounded, and gives the problem that was reported, with the same timers pending. If that problem is timers left running, they're the same ones.
-- A problem that shows on time is reported. So is one that a single lateness, suspension, jump or lag causes when it's as large as its limit, at any timer that fires on time, unless the run on time was stalled or a runaway. That's for a disturbance that `replay` accepts, and it's only tested that it accepts each one that can happen.
-- If any plan that the search lists causes a problem, at any depth, the report has that problem. That doesn't say which plans it's reported for.
-- When a finding is made from a shrunk plan, it gets the round sizes just when that plan, rounded, is within your limits, all happens and causes the problem. Otherwise, or with rounding off, it gets the shrunk ones. A round size is the least multiple of the unit that isn't smaller. That the search makes each finding this way is only tested.
+- A problem that shows on time is reported.
+- Unless the run on time was stalled or a runaway, each timer that fires in it is tried with the largest lateness, suspension, jumps and lag that your limits allow. If `replay` accepts one of those and shows a problem, that problem is reported.
+- If any other plan that the search picks causes a problem, that problem is reported. Which smaller sizes, swaps and combinations it picks is only tested.
+- Rounding takes each size up to the nearest multiple of the unit. It's done just when the round plan is within your limits, all happens and still causes the problem. That the search puts every finding through this step is only tested.
 - `passed()` is true just when the report has no problem of any kind.
 
 ## What's checked at run time
@@ -208,7 +213,7 @@ These are proved for a step function that makes any calls to the clock in any or
 - The search checks each plan against the limits before it runs it, and again as it reports it. That check is proved to match the limits.
 
 ## What's only tested
-- **The clock,** against a plain model on generated programs: the order of ties and overdue timers, swaps, `finish`, and that a disturbance happens when it gets its chance.
+- **The clock,** against a plain model on generated programs: the order of ties and overdue timers, swaps, suspensions, `finish`, and that a disturbance happens when it gets its chance.
 - **Which plans are tried,** against a search that replays every plan of up to three disturbances, on programs so small that no size is skipped. That covers swaps, lags, combinations, services with lists, that each distinct finding is reported once, and that a run that was cut off isn't disturbed further. The sizes below each limit are compared with a plain list of those promised above, and the places that a late timer reaches with a replay of every lateness.
 - **Shrinking.** Examples check that each disturbance in a plan is shrunk, and generated programs check that an unrounded finding goes away when its last one is a microsecond smaller. Bisection may not find the smallest size of all, if a problem comes and goes as the size grows.
 - **That rounding changes no finding's problem or place in the report, nor the count of plans.** Generated programs compare each rounded report with the exact one, rounded in a plain way.
