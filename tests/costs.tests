@@ -1,7 +1,8 @@
 // What a search costs. Time varies with the machine, so these count plans and allocated bytes.
-import awkward { Event, Limits, Program, VirtualClock }
+import awkward { Event, Limits, Problem, Program, VirtualClock }
 import sim
 import ./programs { at }
+import ./scripts { Small }
 
 // It polls until the calendar says that 100 ms have passed.
 fn wait(edit target: Moment, event: Event<Text>, edit clock: VirtualClock<Text>) {
@@ -26,4 +27,70 @@ test "a wait that runs away at each of its polls costs a few long runs for each"
   })
 
   expect search / long_run < 5 * 100
+}
+
+data Chain { steps: Size = 0, last_step: Moment = Moment.epoch(), upsets: Size = 0 }
+
+// It waits a second for each tolerance, and is upset if the calendar is out by more than that.
+// When it has been upset too often, it ticks for ever with this period.
+fn wait_or_loop(
+  edit chain: Chain,
+  event: Event<Text>,
+  edit clock: VirtualClock<Text>,
+  tolerances: [Duration],
+  patience: Size,
+  period: Duration,
+) {
+  if event is :fired("wait", _) {
+    if (clock.now() - chain.last_step - 1s).abs() > tolerances[chain.steps] { chain.upsets += 1 }
+    chain.steps += 1
+  }
+
+  chain.last_step = clock.now()
+  if chain.upsets >= patience {
+    clock.set("tick", period)
+  } else if chain.steps < tolerances.size {
+    clock.set("wait", 1s)
+  }
+}
+
+// Any size but a power of ten or the limit takes a bisection to find, which is many runs.
+test "of the runaways, only the first of each sort is shrunk, and every stall is" (
+  drawn: [Small; 3],
+) {
+  set_time_limit(120s)
+  (period, problem): (Duration, Problem) = each((1us, :runaway), (0s, :stalled))
+  patience = each(1, 2)
+  tolerances = drawn.map(n => 15us + 40us * n)
+  program = Program { start: Chain {}, step: wait_or_loop(_, _, _, tolerances, patience, period) }
+
+  limits = Limits {
+    run_for: 10s,
+    max_lateness: 500us,
+    max_suspension: 500us,
+    max_jump_forward: 500us,
+    max_jump_back: 500us,
+    max_lag: if patience == 1 { 500us } else { 0s },  // One lag would hide every pair.
+    max_disturbances: patience,
+    max_immediate_firings: 5,
+    max_firings: 20,
+  }
+
+  report = awkward.explore(program, limits, _ => true)
+  expect report.has(problem)
+
+  var sorts = Set<List<Text>>()
+  for finding in report.findings {
+    expect finding.problem == problem
+    is_first = sorts.add(finding.plan.map(one => "{one.kind}".cut('(').0))
+    for one in finding.plan {
+      size = one.size() else panic("nothing here is tied")
+
+      // A lag goes on, so it can upset any later wait too.
+      end = if one.kind is :lag(_) { tolerances.size } else { one.timer + 1 }
+      tolerance = tolerances[one.timer..end].min() else panic("it has its own wait")
+      tried = if tolerance < 100us { 100us } else { 500us }
+      expect size == if is_first or problem == :stalled { tolerance + 1us } else { tried }
+    }
+  }
 }
