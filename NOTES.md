@@ -1,8 +1,5 @@
 # Notes
 
-## Open questions about the spec
-- **What should a finding say when its round sizes can't be reported?** Rounding up can take a size past its limit, or give a plan that no longer happens or no longer causes the problem. That would break rule 5 or 6, and dropping the finding would break rule 16. So for now that finding keeps all of its shrunk sizes, even one that could have been rounded by itself. The other findings are still rounded.
-
 ## Rules that must always hold
 1. No timer fires before its deadline.
 2. No timer fires after I've canceled it, and none fires twice.
@@ -44,8 +41,8 @@
 - A check that fails on time is reported just once, and the search goes on for the other problems.
 - A run that's stalled or a runaway isn't checked or disturbed further. If that happens on time, there's no search. If it happens when a timer is as late as it may be, smaller sizes aren't aimed at that run's deadlines.
 - Plans that cause the same problem and differ only in their sizes are reported once. A summary shows the smallest finding for each problem and sequence of kinds, and counts the rest. It goes by the total of the sizes that are reported, and a tie goes to the first in the report.
-- With `round_to`, a finding is shrunk, and then each of its sizes is rounded up to a whole multiple of the unit, unless that would break rule 5 or 6. Its plan, its sentence and its "To replay it" line have the same sizes. Deadlines, the times in a timeline and a plan that I give to a replay aren't rounded.
-- A rounded finding's timers and deadlines are those of the run with its round sizes. So it may leave other timers running than the shrunk sizes would.
+- With `round_to`, each of a finding's sizes is rounded up to a whole multiple of the unit, after any shrinking. If that would break rule 5 or 6, it keeps all of its exact sizes, even one that could have been rounded by itself. Its plan, its sentence and its "To replay it" line have the same sizes. Deadlines, the times in a timeline and a plan that I give to a replay aren't rounded.
+- A rounded finding's timers and deadlines are those of the run with its round sizes. So it may leave other timers running than the exact sizes would.
 - `round_to` can't be negative, and doesn't count toward the calendar's range.
 - A jump in the calendar lasts for the rest of the run.
 - Canceling an id that the run never gave out panics, and so does making limits that could take the calendar more than 18,000 years from 1970.

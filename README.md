@@ -149,13 +149,13 @@ That test finds the drift:
 - **Timers that became overdue in a suspension are tied,** whatever their deadlines. So a suspension and then a swap can fire a timeout before a reply that was due long before it.
 
 ## Round numbers
-Findings are exact to the microsecond, unless you set `round_to` to the unit that you prefer. It's 0s (off) by default and in calm limits. It can't be negative, and needn't be a power of ten. With `Limits { run_for: 10s, round_to: 1ms }`, the first example gives:
+Sizes are given to the microsecond, unless you set `round_to` to the unit that you prefer. It's 0s (off) by default and in calm limits. It can't be negative, and needn't be a power of ten. With `Limits { run_for: 10s, round_to: 1ms }`, the first example gives:
 ```
 1 finding from 44 plans:
 - If reply (#0, deadline 970ms) is 31ms late, the check fails.
   To replay it: [Disturbance { timer: 0, kind: :late(31ms) }]
 ```
-- A finding is shrunk as usual, and then each lateness, suspension, jump and lag in its plan is rounded up to a whole multiple of the unit. A size that's already a multiple stays.
+- After any shrinking, each lateness, suspension, jump and lag in a finding's plan is rounded up to a whole multiple of the unit. A size that's already a multiple stays.
 - **A finding keeps all of its exact sizes if the round ones wouldn't replay it:** if one would pass its limit, if a disturbance would no longer happen, or if the problem would go away. So with `max_lateness: 35ms` and a unit of 10ms, that reply is still 30.001ms late. A limit that's a multiple of the unit is never passed.
 - A rounded finding describes the run with its round sizes, so its timers and their deadlines are the ones that a replay gives. Deadlines, the times in a timeline and a plan that you give to `replay` aren't rounded.
 - You get the same findings in the same order, from the same count of plans. Rounding costs at most one more run for each finding.
@@ -163,6 +163,8 @@ Findings are exact to the microsecond, unless you set `round_to` to the unit tha
 
 ## What the search covers
 It disturbs every firing, but **it samples the sizes, so "no problems" isn't a proof.** It tries each limit, the powers of ten below it, the delays that reach or just pass another timer's deadline, and the jump back to the step before. Those deadlines include the ones that are only set because a timer is late, such as a retry's, so a late timer is tried in every place among the others that it can reach, unless its longest lateness gets the run cut off, which is reported. It then shrinks what fails by bisection, to the microsecond. A failure that needs some other narrow range of sizes can be missed, such as a suspension before a request that makes its reply land between two other timers.
+
+**Of the runaways, only the first finding of each sort is shrunk,** since each try is such a long run. A *sort* is a problem with a sequence of kinds of disturbance, such as a runaway after a jump back. A later one keeps the first sizes that the search found to cause it, so smaller ones may cause it too. It's still rounded, and it still replays. A summary goes by the sizes that are reported, so it may show a finding that wasn't shrunk, or pass over one that would have shrunk further.
 
 **A lag is only tried at `max_lag` and the powers of ten below it,** and isn't aimed at any deadline. **All lagging timers lag alike,** so it doesn't find what needs a lag that varies from timer to timer, or one that ends.
 
@@ -215,7 +217,7 @@ A *problem* here is one of four kinds: a failed check, timers left running, a st
 ## What's only tested
 - **The clock,** against a plain model on generated programs: the order of ties and overdue timers, swaps, suspensions, `finish`, and that a disturbance happens when it gets its chance.
 - **Which plans are tried,** against a search that replays every plan of up to three disturbances, on programs so small that no size is skipped. That covers swaps, lags, combinations, services with lists, that each distinct finding is reported once, and that a run that was cut off isn't disturbed further. The sizes below each limit are compared with a plain list of those promised above, and the places that a late timer reaches with a replay of every lateness.
-- **Shrinking.** Examples check that each disturbance in a plan is shrunk, and generated programs check that an unrounded finding goes away when its last one is a microsecond smaller. Bisection may not find the smallest size of all, if a problem comes and goes as the size grows.
+- **Shrinking.** Examples check that each disturbance in a plan is shrunk, and generated programs check which runaways are shrunk, and that a shrunk, unrounded finding goes away when its last one is a microsecond smaller. Bisection may not find the smallest size of all, if a problem comes and goes as the size grows.
 - **That rounding changes no finding's problem or place in the report, nor the count of plans.** Generated programs compare each rounded report with the exact one, rounded in a plain way.
 - **That a step can't copy its clock, make another or reach inside it,** even in a test. The compiler refuses those, and test/one_clock.sh tries each way.
 - **That a program with no list can use labels that have no `==`,** by an example.

@@ -13,6 +13,23 @@ pub type Problem =
   | stalled       // Timers kept firing, and time didn't advance.
   | runaway       // Time advanced, but the run reached max_firings.
 
+// Findings are of one sort if they have the same problem, and the same kinds of disturbance in the
+// same order.
+internal type Sort = (Problem, List<Text>)
+
+internal fn sort_of(problem: Problem, plan: [Disturbance]) -> Sort {
+  kinds: List<Text> = plan.map(disturbance => match disturbance.kind {
+    :late(_) => "late"
+    :overtaken_by(_) => "swap"
+    :suspension(_) => "suspension"
+    :jump_forward(_) => "forward"
+    :jump_back(_) => "back"
+    :lag(_) => "lag"
+  })
+
+  (problem, kinds)
+}
+
 pub data Finding<Label: Owned + Copy> {
   problem: Problem,
   // The disturbances that cause it, which `replay` takes. It's empty if the problem shows on time.

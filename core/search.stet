@@ -11,7 +11,7 @@ import ./disturbances { Disturbance }
 import ./excuses { is_among }
 import ./ledger { TimerId }
 import ./limits { Limits, is_within }
-import ./reports { Finding, Problem, Report }
+import ./reports { Finding, Problem, Report, Sort, sort_of }
 import ./runs { Program, Run, play }
 
 pub fn explore<State: Owned + Copy, Label: Owned + Copy>(
@@ -124,6 +124,7 @@ fn try_one_more<State: Owned + Copy, Label: Owned + Copy>(
   limits = report.limits
   known = Set.of(report.findings.map(finding => finding.problem))
   var reported = Set<(Problem, List<Disturbance>)>(), with_room = List<List<Disturbance>>()
+  var runaway_sorts = Set<Sort>()
   for done, earlier in plans {
     invariant every problem: Problem {
       if is_reported(old report.findings, problem) { is_reported(report.findings, problem) }
@@ -179,10 +180,13 @@ fn try_one_more<State: Owned + Copy, Label: Owned + Copy>(
           continue
         }
 
+        // Shrinking takes dozens of runs, and a runaway's are the longest that there are.
+        may_shrink = problem != :runaway or runaway_sorts.add(sort_of(problem, plan))
+        exact = if may_shrink { shrink(program, limits, check, problem, plan) } else { copy plan }
         spec before_finding = report.findings
 
         // allow(slow-guard): it loops over one plan, once for each finding.
-        report.add(smallest_finding(program, limits, check, problem, plan))
+        report.add(rounded_finding(program, limits, check, problem, exact))
 
         // Each entry in `reported` still has a finding, and so does the new one.
         prove every p: Problem {
@@ -232,7 +236,7 @@ fn due_times_if_late<State: Owned + Copy, Label: Owned + Copy>(
   if run.was_cut_off() { [] } else { run.ledger.timers.map(other => other.due) }
 }
 
-fn smallest_finding<State: Owned + Copy, Label: Owned + Copy>(
+fn rounded_finding<State: Owned + Copy, Label: Owned + Copy>(
   program: Program<State, Label>,
   limits: Limits,
   check: pure fn(State) -> Bool,
@@ -245,16 +249,12 @@ fn smallest_finding<State: Owned + Copy, Label: Owned + Copy>(
   }
 
   // It has the round sizes just when those cause the problem within the limits.
-  claim if shrink(program, limits, check, problem, plan) returns shrunk {
-    rounded = shrunk.map(one => one.rounded_up(limits.round_to))
-    result.plan == if causes(program, limits, check, rounded, problem) { rounded } else { shrunk }
-  }
-
-  smallest = shrink(program, limits, check, problem, plan)
+  spec rounded = plan.map(one => one.rounded_up(limits.round_to))
+  claim result.plan == if causes(program, limits, check, rounded, problem) { rounded } else { plan }
 
   // Larger sizes may pass a limit or miss the problem, so the round plan has to be run too.
-  round = smallest.map(one => one.rounded_up(limits.round_to))
-  if round != smallest
+  round = plan.map(one => one.rounded_up(limits.round_to))
+  if round != plan
       and attempt(program, limits, round) is some(run)
       and problems(program, run, check).has(problem) {
     return Finding.of(problem, program, run)
@@ -263,7 +263,7 @@ fn smallest_finding<State: Owned + Copy, Label: Owned + Copy>(
   Finding.of(
     problem,
     program,
-    attempt(program, limits, smallest) else panic("a plan that has run can run again"),
+    attempt(program, limits, plan) else panic("a plan that has run can run again"),
   )
 }
 

@@ -2,7 +2,7 @@
 
 import ./disturbances { Disturbance }
 import ./ledger { Timer, TimerId }
-import ./reports { Finding, Problem, Report }
+import ./reports { Finding, Report, sort_of }
 import ./runs { Run }
 
 // A message names this many pending timers, and counts the rest.
@@ -14,7 +14,7 @@ pub fn summary<Label: Owned + Copy + Shown>(report: Report<Label>) -> Text {
 
   tried = report.plans_tried.with_noun("plan", "plans")
   var lines: List<Text> = ["{report.findings.size.with_noun("finding", "findings")} from {tried}:"]
-  for _, alike in report.findings.group_by(finding => sort_of(finding)) {
+  for _, alike in report.findings.group_by(finding => sort_of(finding.problem, finding.plan)) {
     smallest = alike.min_by(finding => total_size(finding.plan)) else panic("no group is empty")
     lines.push("- {describe(smallest)}")
     if not smallest.plan.is_empty() { lines.push("  To replay it: {as_code(smallest.plan)}") }
@@ -24,19 +24,6 @@ pub fn summary<Label: Owned + Copy + Shown>(report: Report<Label>) -> Text {
   }
 
   lines.join("\n")
-}
-
-fn sort_of<Label: Owned + Copy>(finding: Finding<Label>) -> (Problem, List<Text>) {
-  kinds: List<Text> = finding.plan.map(disturbance => match disturbance.kind {
-    :late(_) => "late"
-    :overtaken_by(_) => "swap"
-    :suspension(_) => "suspension"
-    :jump_forward(_) => "forward"
-    :jump_back(_) => "back"
-    :lag(_) => "lag"
-  })
-
-  (finding.problem, kinds)
 }
 
 fn as_code(plan: [Disturbance]) -> Text {

@@ -1,5 +1,5 @@
 // What a search costs. Time varies with the machine, so these count plans and allocated bytes.
-import awkward { Event, Limits, Problem, Program, VirtualClock }
+import awkward { Disturbance, Event, Limits, Problem, Program, VirtualClock }
 import sim
 import ./programs { at }
 import ./scripts { Small }
@@ -93,4 +93,21 @@ test "of the runaways, only the first of each sort is shrunk, and every stall is
       expect size == if is_first or problem == :stalled { tolerance + 1us } else { tried }
     }
   }
+}
+
+fn runaway_plans(tolerances: List<Duration>, round_to: Duration) -> List<List<Disturbance>> {
+  program = Program { start: Chain {}, step: wait_or_loop(_, _, _, tolerances, 1, 1ms) }
+  limits = Limits { ..Limits.calm(10s), max_lateness: 50ms, max_firings: 100, round_to }
+  awkward.explore(program, limits, _ => true).findings.map(finding => {
+    expect finding.problem == :runaway
+    finding.plan
+  })
+}
+
+test "a lone runaway is shrunk to the microsecond" {
+  expect runaway_plans([20ms], round_to: 0s) == [[at(0, :late(20_001us))]]
+}
+
+test "a runaway that isn't shrunk is still rounded" {
+  expect runaway_plans([20ms, 2ms], round_to: 7ms) == [[at(0, :late(21ms))], [at(1, :late(14ms))]]
 }

@@ -1,0 +1,62 @@
+#!/bin/sh
+# Runs the costliest searches at their full size in a built program, and checks each one's answer
+# and its peak memory. The program is only written out here, since `stet prove` would otherwise
+# prove the whole package again for each of its types.
+mkdir -p tmp
+program=tmp/full_size
+trap 'rm -f $program $program.stet' EXIT
+
+cat > $program.stet <<'END'
+import awkward { Event, Limits, Program, Report, VirtualClock }
+import unix
+
+fn wait(edit target: Moment, event: Event<Text>, edit clock: VirtualClock<Text>) {
+  if event is :start { target = clock.now() + 100ms }
+  if clock.now() < target { clock.set("poll", 1ms) }
+}
+
+fn show<Label: Owned + Copy + Shown>(report: Report<Label>) {
+  Console.print(report.summary())
+}
+
+fn main() -> u8 {
+  [most, name] = Env.args() else panic("it takes a limit in MB, and a case")
+  match "{name}".split(' ').list() {
+    ["wait"] => {
+      program = Program { start: Moment.epoch(), step: wait }
+      show(awkward.explore(program, Limits { run_for: 1h }, _ => true))
+    }
+    else => panic("there's no such case")
+  }
+
+  :ok(_, _, peak) = Process.resource_usage() else panic("the peak memory can't be read")
+  Console.print("Its peak was {peak / 1_000_000} MB.")
+  if peak / 1_000_000 < number("{most}") { 0 } else { 1 }
+}
+
+fn number(word: Str) -> Int { word.to_int() else panic("it isn't a number") }
+END
+stet build $program.stet -o $program || exit 1
+
+# Takes a limit in MB, a case, and texts that it has to print. The cases run side by side.
+expect() {
+  (
+    most=$1 name=$2
+    shift 2
+    output=$($program "$most" "$name") || { echo "$name should pass in $most MB: $output"; exit 1; }
+    for text; do
+      case $output in
+        *"$text"*) ;;
+        *) echo "$name should print \"$text\": $output"; exit 1 ;;
+      esac
+    done
+  ) &
+  running="$running $!"
+}
+
+expect 1000 "wait" "100 findings from" "And 99 more like it" \
+  "If the calendar jumps back 999.900001s just before poll (#0, deadline 1ms), timers keep firing past max_firings: poll (#1000000, deadline 1000.001s)."
+
+status=0
+for id in $running; do wait "$id" || status=1; done
+exit $status
