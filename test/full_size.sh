@@ -15,6 +15,14 @@ fn wait(edit target: Moment, event: Event<Text>, edit clock: VirtualClock<Text>)
   if clock.now() < target { clock.set("poll", 1ms) }
 }
 
+// A broadcast that forgets to drop repeats.
+fn storm(edit _state: Int, event: Event<Int>, edit clock: VirtualClock<Int>, nodes: Int) {
+  sender = if event is :fired(node, _) { node } else { 0 }
+  for node in 0..nodes {
+    if node != sender { clock.set(node, 10ms) }
+  }
+}
+
 fn show<Label: Owned + Copy + Shown>(report: Report<Label>) {
   Console.print(report.summary())
 }
@@ -25,6 +33,10 @@ fn main() -> u8 {
     ["wait"] => {
       program = Program { start: Moment.epoch(), step: wait }
       show(awkward.explore(program, Limits { run_for: 1h }, _ => true))
+    }
+    ["storm", nodes] => {
+      program = Program { start: 0, step: storm(_, _, _, number(nodes)) }
+      show(awkward.explore(program, Limits { run_for: 10s }, _ => true))
     }
     else => panic("there's no such case")
   }
@@ -56,6 +68,12 @@ expect() {
 
 expect 1000 "wait" "100 findings from" "And 99 more like it" \
   "If the calendar jumps back 999.900001s just before poll (#0, deadline 1ms), timers keep firing past max_firings: poll (#1000000, deadline 1000.001s)."
+
+expect 1000 "storm 3" "1 finding from 1 plan:" \
+  "Even on time, timers keep firing past max_firings: 0 (#1000000, deadline 190ms), 1 (#1000001, deadline 190ms), 1 (#1000002, deadline 190ms) and 999999 more."
+expect 1000 "storm 20" "1 finding from 1 plan:" \
+  "Even on time, timers keep being set past max_timers: 4 (#157894, deadline 50ms), 5 (#157895, deadline 50ms), 7 (#157896, deadline 50ms) and 2842108 more."
+expect 1000 "storm 50" "1 finding from 1 plan:" "timers keep being set past max_timers"
 
 status=0
 for id in $running; do wait "$id" || status=1; done
