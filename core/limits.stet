@@ -25,8 +25,10 @@ pub data Limits {
   starts_at: Moment = Moment.from_seconds(946_684_800),
   // A run is stalled when more timers than this are both set and fired at one instant.
   max_immediate_firings: Size = 10_000,
-  // A run is cut off after this many firings, since its record has to fit in memory.
+  // A run's record has to fit in memory. So it's cut off after this many firings, or when a timer
+  // is about to fire and more than max_timers have been set, counting those that were canceled.
   max_firings: Size = 1_000_000,
+  max_timers: Size = 3_000_000,
   // A finding's sizes are rounded up to whole multiples of this, if it still replays with them.
   round_to: Span = 0s,
 }

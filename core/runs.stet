@@ -132,6 +132,11 @@ pub fn play<State: Owned + Copy, Label: Owned + Copy>(
   claim result.ledger.firings() <= limits.max_firings
   claim if result.ending is :out_of_firings { result.ledger.firings() == limits.max_firings }
 
+  // No step begins with more than max_timers in the record, so only the last can take it past that.
+  claim before tell<State, Label>(_, _, _, clock) {
+    clock.ledger.timers.size <= clock.limits.max_timers
+  } except [program]
+
   // The program is told of the start, and then of each firing: once, and before the next one.
   claim before tell<State, Label>(_, _, event, clock) {
     is_latest_news(event, clock.ledger) and tell.calls.size == clock.ledger.firings()

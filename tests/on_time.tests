@@ -141,9 +141,11 @@ test "the default limits are those that README.md gives" {
     max_disturbances: 1,
     max_immediate_firings: 10_000,
     max_firings: 1_000_000,
+    max_timers: 3_000_000,
     round_to: 0s,
   }
 
+  expect Limits.calm(1s).max_timers == 3_000_000
   expect "{a_minute.starts_at}" == "2000-01-01T00:00:00.000Z"
 }
 
