@@ -18,6 +18,7 @@
 15. With lag off, it has no effect on my reports, on how many plans are tried, or on how long they take.
 16. Rounding never adds, drops or reorders a finding, or changes the count of plans.
 17. With rounding off, it has no effect on my reports, or on how long they take.
+18. A run is only a runaway when it has reached `max_firings` or passed `max_timers`, and no timer fires after that.
 
 ## Other rules
 - Time is counted in microseconds, and stands still during a step.
@@ -29,6 +30,7 @@
 - A timer that's set with no delay, or a negative one, never lags, even while it's held back. A lag may begin at it.
 - A run has one lag at most, which lengthens it by its size, once. So `max_lag` counts just once toward the calendar's range.
 - The count of immediate firings starts afresh whenever time elapses, even by lateness or a suspension. A jump in the calendar doesn't restart it.
+- A run is cut off for `max_firings` or `max_timers` before the timer that's about to fire can be disturbed. Either limit comes before a stall.
 - A program that runs for ever is checked when its time runs out.
 - A service's list is worked out from that run's final state. Each entry excuses one pending timer with an equal label, and those that were set first are excused. Any other is left running. A spare entry isn't a problem, and an empty list excuses nothing.
 - The list only counts when a program that runs for ever runs out of time. With no list, nothing is then left running. After `finish`, and in any other program, every pending timer is.

@@ -142,9 +142,11 @@ That test finds the drift:
 | `max_disturbances` | 1 | How many of those one run may have |
 | `max_immediate_firings` | 10,000 | How many timers may be set and fired at one instant, before the run is `:stalled` |
 | `max_firings` | 1,000,000 | How many timers may fire in a run, before it's a `:runaway` |
+| `max_timers` | 3,000,000 | How many timers may be set in a run, counting canceled ones, before it's a `:runaway` |
 
 `starts_at` sets the calendar, which otherwise starts at 2000-01-01, and `round_to` gives findings in round numbers. To turn on just some kinds, write `Limits { ..Limits.calm(10s), max_lateness: 5ms }`.
 
+- **`max_timers` is only looked at when a timer is about to fire.** So a step is never cut short, and a run with nothing more to fire ends as usual. A run that it cuts off ends as `:out_of_timers`, unless it has reached `max_firings` too, and then it's `:out_of_firings`.
 - **Limits apply to each disturbance, not to their total.** So several suspensions with no step between them can together last longer than `max_suspension`, and two jumps can move the calendar twice as far as one.
 - **Timers that became overdue in a suspension are tied,** whatever their deadlines. So a suspension and then a swap can fire a timeout before a reply that was due long before it.
 
@@ -193,7 +195,8 @@ These are proved for a step function that makes any calls to the clock in any or
 
 **Endings**
 - A run ends, as long as each of your steps does.
-- It's only idle when no timer is pending, and only out of time when none is due within `run_for`, plus its lateness, its suspensions and its lag, counted once. It's only stalled or a runaway when it has reached that limit, and it never passes one.
+- It's only idle when no timer is pending, and only out of time when none is due within `run_for`, plus its lateness, its suspensions and its lag, counted once. It's only stalled when it has reached `max_immediate_firings`, and only a runaway when it has reached `max_firings` or passed `max_timers`.
+- It never passes either limit on firings, and no timer fires once it has passed `max_timers`. It only ends as `:out_of_timers` if it hasn't reached `max_firings`. That a timer was about to fire when it was cut off is only tested.
 - It's only tested that a run never ends as finished unless your step called `finish`.
 
 **Timers left running**

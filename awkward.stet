@@ -55,6 +55,7 @@ pub fn explore<State: Owned + Copy, Label: Owned + Copy>(
   claim every finding in result.findings {
     replay(program, limits, finding.plan) returns replayed
       and has_problem(program, replayed, check, finding.problem)
+      and finding.ending == replayed.ending
       and identical(finding.pending, replayed.pending())
       and (finding.problem != :left_running
         or identical(finding.left_running(), program.left_running(replayed)))

@@ -55,7 +55,7 @@ fn expected(puppet: Puppet) -> List<Text> { puppet.lists.get(puppet.script.size)
 // This follows a list from `expecting` to the timers that are left running.
 pub fn judge_any(start: Puppet, runs_forever: Bool, run: Run<Puppet, Text>) -> List<Timer<Text>> {
   spec pending = run.ledger.timers.filter(timer => timer.status is :pending)
-  claim if run.ending is :stalled | :out_of_firings {
+  claim if run.ending is :stalled | :out_of_firings | :out_of_timers {
     result.is_empty()
   } else if runs_forever and run.ending is :out_of_time {
     identical(result, without(pending, first_of_each(pending, expected(run.state))))

@@ -17,6 +17,7 @@ pub type Ending =
   | out_of_time     // No timer was due within run_for.
   | stalled         // Timers kept firing, and time didn't advance.
   | out_of_firings  // Time advanced, but max_firings timers had fired.
+  | out_of_timers   // A timer was about to fire, but more than max_timers had been set.
 
 // A timer's place in the queue. It stays there when the timer fires, is canceled or is held back,
 // and is dropped once it reaches the front.
@@ -164,6 +165,11 @@ internal fn VirtualClock.advance(edit self, may_fire: Bool) -> Turn {
   claim terminates
   claim if not may_fire { result is :ended(_) }
   claim if result is :ended(:out_of_firings) { not may_fire }
+  claim if result is :ended(:out_of_timers) {
+    may_fire and @ledger.timers.size > @limits.max_timers
+  }
+
+  claim if result is :fired(_) | :ended(:stalled) { @ledger.timers.size <= @limits.max_timers }
   claim if result is :fired(id) {
     (old self).ledger.is_pending(id) and @ledger.timers[id].status == :fired(@elapsed())
   }
@@ -200,6 +206,7 @@ internal fn VirtualClock.advance(edit self, may_fire: Bool) -> Turn {
 
     @wait_until(slot.due)
     if not may_fire { return :ended(:out_of_firings) }
+    if @ledger.timers.size > @limits.max_timers { return :ended(:out_of_timers) }
     disturbance = @disturbance_for(slot.id) else return @fire(slot.id)
     @disturb(disturbance)
     if disturbance.kind is :overtaken_by(other) { return @fire(other) }

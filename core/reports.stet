@@ -1,5 +1,6 @@
 // What a search found.
 
+import ./clock { Ending }
 import ./disturbances { Disturbance }
 import ./excuses { unexcused }
 import ./ledger { Timer }
@@ -11,7 +12,7 @@ pub type Problem =
   | check_failed  // The check was false of the final state.
   | left_running  // The run ended with timers pending that shouldn't have been.
   | stalled       // Timers kept firing, and time didn't advance.
-  | runaway       // Time advanced, but the run reached max_firings.
+  | runaway       // The run reached max_firings, or passed max_timers.
 
 // Findings are of one sort if they have the same problem, and the same kinds of disturbance in the
 // same order.
@@ -36,6 +37,8 @@ pub data Finding<Label: Owned + Copy> {
   plan: List<Disturbance>,
   // The timers that the plan names.
   disturbed: List<Timer<Label>>,
+  // How that run ended.
+  ending: Ending,
   // The timers that were pending when that run ended.
   pending: List<Timer<Label>>,
   // Those of them that a service's list excused.
@@ -47,7 +50,7 @@ internal fn Finding.of<State: Owned + Copy, Label: Owned + Copy>(
   program: Program<State, Label>,
   run: Run<State, Label>,
 ) -> Finding<Label> {
-  claim result.problem == problem and result.plan == run.plan
+  claim result.problem == problem and result.plan == run.plan and result.ending == run.ending
   claim identical(result.pending, run.ledger.timers.filter(timer => timer.status is :pending))
   claim identical(result.excused, program.excused(run))
 
@@ -59,6 +62,7 @@ internal fn Finding.of<State: Owned + Copy, Label: Owned + Copy>(
     problem,
     plan: run.plan,
     disturbed,
+    ending: run.ending,
     pending: run.pending(),
     excused: program.excused(run),
   }

@@ -43,7 +43,7 @@ pub fn Program.left_running(self, run: Run<State, Label>) -> List<Timer<Label>> 
   }
 
   is_judged = match run.ending {
-    :stalled | :out_of_firings => false
+    :stalled | :out_of_firings | :out_of_timers => false
     :idle | :finished => true
     :out_of_time => not @runs_forever or @expectation is not none
   }
@@ -101,7 +101,7 @@ pub fn Run.timeline<State: Owned + Copy, Label: Owned + Copy + Shown>(self) -> T
   wording.timeline(self)
 }
 
-internal fn Run.was_cut_off(self) -> Bool { @ending is :stalled | :out_of_firings }
+internal fn Run.was_cut_off(self) -> Bool { @ending is :stalled | :out_of_firings | :out_of_timers }
 
 // If a disturbance never gets its chance, the run goes on without it and those after it.
 pub fn play<State: Owned + Copy, Label: Owned + Copy>(
@@ -123,7 +123,7 @@ pub fn play<State: Owned + Copy, Label: Owned + Copy>(
     }
   }
 
-  // It's only cut off when it has reached a limit, and it never passes one.
+  // It's only cut off at a limit, and it never passes one on firings.
   claim result.ledger.immediate_firings() <= limits.max_immediate_firings
   claim if result.ending is :stalled {
     result.ledger.immediate_firings() == limits.max_immediate_firings
@@ -131,6 +131,9 @@ pub fn play<State: Owned + Copy, Label: Owned + Copy>(
 
   claim result.ledger.firings() <= limits.max_firings
   claim if result.ending is :out_of_firings { result.ledger.firings() == limits.max_firings }
+  claim if result.ending is :out_of_timers {
+    result.ledger.timers.size > limits.max_timers and result.ledger.firings() < limits.max_firings
+  }
 
   // No step begins with more than max_timers in the record, so only the last can take it past that.
   claim before tell<State, Label>(_, _, _, clock) {

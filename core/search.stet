@@ -331,7 +331,7 @@ fn problems<State: Owned + Copy, Label: Owned + Copy>(
   // A run that was cut off has no final state to judge.
   match run.ending {
     :stalled => return [:stalled]
-    :out_of_firings => return [:runaway]
+    :out_of_firings | :out_of_timers => return [:runaway]
     :idle | :finished | :out_of_time => {}
   }
 

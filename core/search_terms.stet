@@ -11,7 +11,7 @@ pub spec fn has_problem<State: Owned + Copy, Label: Owned + Copy>(
 ) -> Bool {
   match problem {
     :stalled => run.ending == :stalled
-    :runaway => run.ending == :out_of_firings
+    :runaway => run.ending is :out_of_firings | :out_of_timers
     :check_failed => run.ending is :idle | :finished | :out_of_time and not check(run.state)
     :left_running => (run.ending == :finished
         or (run.ending == :out_of_time
@@ -54,6 +54,7 @@ spec fn is_repeatable<State: Owned + Copy, Label: Owned + Copy>(
 ) -> Bool {
   attempt(program, limits, finding.plan) is some(run)
     and has_problem(program, run, check, finding.problem)
+    and finding.ending == run.ending
     and identical(finding.pending, run.ledger.timers.filter(timer => timer.status is :pending))
     and identical(finding.excused, program.excused(run))
 }

@@ -46,6 +46,8 @@ pub fn describe<Label: Owned + Copy + Shown>(finding: Finding<Label>) -> Text {
     :check_failed => "the check fails"
     :left_running => "timers are left running: {list_timers(finding.left_running())}"
     :stalled => "timers keep firing past max_immediate_firings, and time doesn't advance: {pending}"
+    :runaway if finding.ending == :out_of_timers =>
+      "timers keep being set past max_timers: {pending}"
     :runaway => "timers keep firing past max_firings: {pending}"
   }
 

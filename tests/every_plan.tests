@@ -42,7 +42,7 @@ fn problems_of(
   odds: Int,
 ) -> List<Problem> {
   if run.ending == :stalled { return [:stalled] }
-  if run.ending == :out_of_firings { return [:runaway] }
+  if run.ending is :out_of_firings | :out_of_timers { return [:runaway] }
 
   var found = List<Problem>()
   if not is_lucky(run.state, odds) { found.push(:check_failed) }
@@ -90,7 +90,8 @@ fn try_every_plan(
         if not known.has(problem) { outcome.failures.push((problem, plan)) }
       }
 
-      if length == limits.max_disturbances or run.ending is :stalled | :out_of_firings { continue }
+      was_cut_off = run.ending is :stalled | :out_of_firings | :out_of_timers
+      if length == limits.max_disturbances or was_cut_off { continue }
       longer.append(every_disturbance(run.ledger.timers.size).map(next => plan + [next]))
     }
 
@@ -131,6 +132,7 @@ test "the search finds just what trying every plan finds" (
     max_disturbances: each(1, 2, 3),
     max_immediate_firings: 2,
     max_firings: 3 + spare_firings,
+    max_timers: each(4, 6),  // No script here sets more than six.
   }
 
   // A rare failure often takes two disturbances.

@@ -11,6 +11,8 @@ data Model {
   elapsed: Duration = 0s,
   calendar: Moment = limits.starts_at,
   end: Duration = limits.run_for,
+  max_firings: Size = limits.max_firings,
+  max_timers: Size = limits.max_timers,
   lag: Duration = 0s,
   is_finished: Bool = false,
   readings: List<(Int, Duration, Moment)> = [],
@@ -72,6 +74,9 @@ fn Model.run(edit self, script: Script, whims: [Whim]) -> Ending {
       continue
     }
 
+    if @readings.size >= @max_firings { return :out_of_firings }
+    if @timers.size > @max_timers { return :out_of_timers }
+
     var firing: Size? = first.id
     others_ready = pending[1..].filter(timer => timer.due <= @elapsed)
     whim = whims.get(turn) else :none_now
@@ -120,16 +125,31 @@ fn Model.disturb(edit self, id: Size, kind: Kind) -> Size? {
   none
 }
 
-test "the clock agrees with a plain one" (first: [Small; 4], rest: Script, whims: List<Whim>) {
+fn expect_same_run(take model: Model, first: [Small], rest: Script, whims: [Whim]) {
   script: Script = [first.map(seconds => Request.set(seconds))] + rest
-  var model = Model {}
   ending = model.run(script, whims)
 
   program = scripted(script, unit: 1s)
-  run = awkward.replay(program, limits, model.plan)
+  allowed = Limits { ..limits, max_firings: model.max_firings, max_timers: model.max_timers }
+  run = awkward.replay(program, allowed, model.plan)
   expect run.state.readings == model.readings
   expect run.ledger.timers.map(timer => timer.status) == model.timers.map(timer => timer.status)
   expect run.ending == ending and run.ledger.elapsed == model.elapsed
+}
+
+test "the clock agrees with a plain one" (first: [Small; 4], rest: Script, whims: List<Whim>) {
+  expect_same_run(Model {}, first, rest, whims)
+}
+
+test "the clock cuts a run off just where a plain one does" (
+  first: [Small; 2],
+  rest: [[Request; 2]; 4],
+  whims: List<Whim>,
+  firings: Small,
+  timers: Small,
+) {
+  model = Model { max_firings: 2 * firings, max_timers: 2 * timers }
+  expect_same_run(model, first, rest.map(requests => requests.list()), whims)
 }
 
 // It looks at the order of firings and at both clocks, so any kind of disturbance can break it.
@@ -144,7 +164,7 @@ fn looks_normal(seen: Seen, usual: Seen, slack: Duration) -> Bool {
 fn shows(run: Run<Seen, Int>, problem: Problem, usual: Seen, slack: Duration) -> Bool {
   match problem {
     :stalled => run.ending == :stalled
-    :runaway => run.ending == :out_of_firings
+    :runaway => run.ending is :out_of_firings | :out_of_timers
     :left_running => run.ledger.timers.any(timer => timer.status == :pending)
     :check_failed => not looks_normal(run.state, usual, slack)
   }

@@ -163,7 +163,7 @@ test "a run that's cut off isn't asked for its list, and is reported as if it ha
 test "a finding of a program with no list can be written without naming its excuses" {
   pending = awkward.run(ticker(1s), limits).pending()
   expect awkward.explore(ticker(1s), limits, _ => true).findings
-    == [Finding { problem: :left_running, plan: [], disturbed: [], pending }]
+    == [Finding { problem: :left_running, plan: [], disturbed: [], ending: :out_of_time, pending }]
 }
 
 // A Path has no `==`, so neither does this.
