@@ -23,6 +23,21 @@ fn storm(edit _state: Int, event: Event<Int>, edit clock: VirtualClock<Int>, nod
   }
 }
 
+data Crowd { size: Size, fired: List<Int> = [] }
+
+// Its timers all tie, and each is set again when it fires.
+fn crowd_step(edit crowd: Crowd, event: Event<Int>, edit clock: VirtualClock<Int>) {
+  match event {
+    :start => for label in 0..crowd.size { clock.set(label, 1s) }
+    :fired(label, _) => {
+      crowd.fired.push(label)
+      clock.set(label, 1h)
+    }
+  }
+}
+
+fn crowd_labels(crowd: Crowd) -> List<Int> { List.filled_by(crowd.size, label => label) }
+
 fn show<Label: Owned + Copy + Shown>(report: Report<Label>) {
   Console.print(report.summary())
 }
@@ -37,6 +52,11 @@ fn main() -> u8 {
     ["storm", nodes] => {
       program = Program { start: 0, step: storm(_, _, _, number(nodes)) }
       show(awkward.explore(program, Limits { run_for: 10s }, _ => true))
+    }
+    ["crowd"] => {
+      program = Program { start: Crowd { size: 400 }, step: crowd_step, runs_forever: true }
+      limits = Limits { ..Limits.calm(10s), swaps_ties: true }
+      show(awkward.explore(program.expecting(crowd_labels), limits, crowd => crowd.fired.is_sorted()))
     }
     else => panic("there's no such case")
   }
@@ -74,6 +94,10 @@ expect 1000 "storm 3" "1 finding from 1 plan:" \
 expect 1000 "storm 20" "1 finding from 1 plan:" \
   "Even on time, timers keep being set past max_timers: 4 (#157894, deadline 50ms), 5 (#157895, deadline 50ms), 7 (#157896, deadline 50ms) and 2842108 more."
 expect 1000 "storm 50" "1 finding from 1 plan:" "timers keep being set past max_timers"
+
+all="79,800 findings from 79,801 plans:"
+swap="If 1 (#1, deadline 1s) wins a tie with 0 (#0, deadline 1s),"
+expect 500 "crowd" "$all" "$swap the check fails."
 
 status=0
 for id in $running; do wait "$id" || status=1; done
