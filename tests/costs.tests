@@ -1,5 +1,5 @@
 // What a search costs. Time varies with the machine, so these count plans and allocated bytes.
-import awkward { Disturbance, Event, Limits, Problem, Program, VirtualClock }
+import awkward { Disturbance, Event, Finding, Limits, Problem, Program, VirtualClock }
 import sim
 import ./programs { at }
 import ./scripts { Small }
@@ -110,4 +110,69 @@ test "a lone runaway is shrunk to the microsecond" {
 
 test "a runaway that isn't shrunk is still rounded" {
   expect runaway_plans([20ms, 2ms], round_to: 7ms) == [[at(0, :late(21ms))], [at(1, :late(14ms))]]
+}
+
+// What a crowd does when a timer first fires out of order.
+type Slip = fails_check | leaks_one | finishes | lists_none | stalls | runs_away | floods
+
+data Crowd { size: Size, slip: Slip, firings: Size = 0, has_slipped: Bool = false }
+
+// Its timers all tie, and each is set again when it fires.
+fn crowd_step(edit crowd: Crowd, event: Event<Int>, edit clock: VirtualClock<Int>) {
+  match event {
+    :start => for label in 0..crowd.size { clock.set(label, 1s) }
+    :fired(-1, _) => clock.set(-1, if crowd.slip == :stalls { 0s } else { 1us })
+    :fired(label, _) => {
+      clock.set(label, 1h)
+      is_first_slip = label != crowd.firings and not crowd.has_slipped
+      crowd.firings += 1
+      if not is_first_slip { return }
+      crowd.has_slipped = true
+      match crowd.slip {
+        :fails_check | :lists_none => {}
+        :leaks_one => clock.set(-1, 1h)
+        :finishes => clock.finish()
+        :stalls | :runs_away => clock.set(-1, 0s)
+        :floods => for _ in 0..200 { clock.set(-1, 1us) }
+      }
+    }
+  }
+}
+
+fn crowd_labels(crowd: Crowd) -> List<Int> {
+  if crowd.has_slipped and crowd.slip == :lists_none { return [] }
+  List.filled_by(crowd.size, label => label)
+}
+
+// The bytes that it takes to hold a crowd's findings and to sum them up, for each finding.
+fn bytes_per_finding(size: Size, slip: Slip) -> Int {
+  program = Program { start: Crowd { size, slip }, step: crowd_step, runs_forever: true }
+  limits = Limits {
+    ..Limits.calm(10s),
+    swaps_ties: true,
+    max_immediate_firings: 2,
+    max_firings: 70,
+    max_timers: 200,
+  }
+
+  report = awkward.explore(program.expecting(crowd_labels), limits, crowd => {
+    not crowd.has_slipped or slip != :fails_check
+  })
+
+  expect report.findings.size == size * (size - 1) / 2
+  var copies = List<List<Finding<Int>>>()
+  bytes = sim.bytes_allocated(() => {
+    copies.push(copy report.findings)
+    expect report.summary() != "no problems"
+  })
+
+  expect copies[0] == report.findings
+  bytes / report.findings.size
+}
+
+test "whatever its problem, a finding only grows by the labels that a crowd leaves running" {
+  slip = each(Slip.all)
+  label_bytes = if slip is :finishes | :lists_none { 8 } else { 0 }
+  bytes_per_timer = (bytes_per_finding(60, slip) - bytes_per_finding(20, slip)) / 40
+  expect bytes_per_timer <= label_bytes
 }
