@@ -34,7 +34,7 @@
 - A program that runs for ever is checked when its time runs out.
 - A service's list is worked out from that run's final state. Each entry excuses one pending timer with an equal label, and those that were set first are excused. Any other is left running. A spare entry isn't a problem, and an empty list excuses nothing.
 - The list only counts when a program that runs for ever runs out of time. With no list, nothing is then left running. After `finish`, and in any other program, every pending timer is.
-- A finding's `pending` has every pending timer. Its sentence about timers left running names and counts only those that weren't excused.
+- A finding's sentence about timers left running names and counts only those that weren't excused.
 - Limits apply to each disturbance, not to their total. So several suspensions with no step between them can together last longer than `max_suspension`.
 - Timers that became overdue in a suspension are tied. They keep the order in which they were due unless a swap reorders them.
 - A problem hides others of its kind that need more disturbances, until it's mended. An excused timer is no problem, so it hides nothing.

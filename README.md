@@ -40,17 +40,25 @@ A *plan* is the list of disturbances in one run. demo/main.stet is a whole progr
 ## The calls
 | Call | What it does |
 |-|-|
-| `explore(program, limits, check)` | Searches, and calls `check` on each run's final state. Its report has `passed()`, `summary()`, `has(problem)` and `findings`, each with a `problem`, a `plan`, all the timers that were `pending`, those that were `excused` and those `left_running()`. |
+| `explore(program, limits, check)` | Searches, and calls `check` on each run's final state. Its report has `passed()`, `summary()`, `has(problem)` and `findings`, each with a `problem`, a `plan`, its run's `ending`, the timers `left_running()`, a `pending_count` and up to three `first_pending` timers. |
 | `replay(program, limits, plan)` | Runs one plan. It fails if the limits don't allow the plan, or some of it never happens. |
 | `run(program, limits)` | Runs once, on time. Like `replay`, it returns a run with its `state`, `ending`, `pending()`, `timeline()` and `ledger.timers`. |
 | `program.expecting(labels_for)` | Returns the program with a list of the timers that it expects. See Services. |
 | `program.left_running(run)` | Lists the timers that one of its runs left running. |
+| `program.excused(run)` | Lists the pending timers of one of its runs that its list excused. |
 | `clock.set(label, after)` | Sets a timer that fires once, and returns its id. |
 | `clock.cancel(id)` | Cancels a timer, or returns false if it's no longer pending. |
 | `clock.elapsed()`, `clock.now()` | Read elapsed time, which timers follow, and the calendar, which can jump. |
 | `clock.finish()` | Says that the program is done, and ends the run. |
 
 A timer that's pending when a run ends is reported as left running, unless the program is a service. To check a rule at every step, have the step record any breach in its state. A panic in your step, check or list isn't a finding: it ends the search, without saying which disturbance caused it.
+
+A finding doesn't keep all of its run's pending timers, since a search may have very many findings. Replay it to get them:
+```stet
+replayed = awkward.replay(program, limits, finding.plan)
+pending = replayed.pending()
+excused = program.excused(replayed)
+```
 
 ## Services
 A service is meant to have timers pending when its time runs out. Say `runs_forever: true`, and give `expecting` a function that lists their labels from the run's final state. **If a service gives no list, its leaks go unseen:** it gets "no problems", however many timers are pending when its time runs out.
@@ -206,7 +214,7 @@ These are proved for a step function that makes any calls to the clock in any or
 **The search**
 
 A *problem* here is one of four kinds: a failed check, timers left running, a stall or a runaway. It's *reported* if the report has some finding of that kind. **That isn't a finding for each bug:** if two timers can leak, the report may name only one.
-- Replaying a finding succeeds, whether or not it's rounded, and gives the problem that was reported, with the same timers pending. If that problem is timers left running, they're the same ones.
+- Replaying a finding succeeds, whether or not it's rounded, and gives the problem and the ending that were reported. It has as many timers pending, and the same first three. If that problem is timers left running, they're all the same ones.
 - A problem that shows on time is reported.
 - Unless the run on time was stalled or a runaway, each timer that fires in it is tried with the largest lateness, suspension, jumps and lag that your limits allow. If `replay` accepts one of those and shows a problem, that problem is reported.
 - If any other plan that the search picks causes a problem, that problem is reported. Which smaller sizes, swaps and combinations it picks is only tested.

@@ -3,6 +3,7 @@
 
 pub module
 
+import ./core/batches
 import ./core/choices { is_at_limit }
 import ./core/clock
 import ./core/disturbances
@@ -31,6 +32,7 @@ pub type Kind = disturbances.Kind
 pub type Report<Label> = reports.Report<Label>
 pub type Finding<Label> = reports.Finding<Label>
 pub type Problem = reports.Problem
+pub type Batch<Label> = batches.Batch<Label>
 
 // The record of one run.
 pub type Run<State, Label> = runs.Run<State, Label>
@@ -50,15 +52,17 @@ pub fn explore<State: Owned + Copy, Label: Owned + Copy>(
 ) -> Report<Label> {
   claim result.limits == limits
 
-  // Replaying a finding gives the problem that it reports, with the same timers pending, and
-  // the same ones left running.
+  // Replaying a finding gives the problem that it reports, with the pending timers that it counts
+  // and names, and the same ones left running.
   claim every finding in result.findings {
     replay(program, limits, finding.plan) returns replayed
       and has_problem(program, replayed, check, finding.problem)
       and finding.ending == replayed.ending
-      and identical(finding.pending, replayed.pending())
-      and (finding.problem != :left_running
-        or identical(finding.left_running(), program.left_running(replayed)))
+      and finding.pending_count == replayed.pending().size
+      and identical(finding.first_pending, replayed.pending().first_items(3))
+      and if finding.problem == :left_running and finding.left_running() returns left {
+        identical(left, program.left_running(replayed))
+      }
   }
 
   // A problem isn't missed if it shows on time, or if it takes just one lateness, suspension,

@@ -1,8 +1,8 @@
 // What a search found.
 
+import ./batches { Batch, are_batches_of, pack, unpack }
 import ./clock { Ending }
 import ./disturbances { Disturbance }
-import ./excuses { unexcused }
 import ./ledger { Timer }
 import ./limits { Limits, is_within }
 import ./runs { Program, Run }
@@ -31,6 +31,11 @@ internal fn sort_of(problem: Problem, plan: [Disturbance]) -> Sort {
   (problem, kinds)
 }
 
+// A sentence names this many timers, and counts the rest.
+internal const timers_named = 3
+
+// A search can have very many of these, so each keeps no more of its run than it has to tell. A
+// replay of its plan gives the rest.
 pub data Finding<Label: Owned + Copy> {
   problem: Problem,
   // The disturbances that cause it, which `replay` takes. It's empty if the problem shows on time.
@@ -39,10 +44,11 @@ pub data Finding<Label: Owned + Copy> {
   disturbed: List<Timer<Label>>,
   // How that run ended.
   ending: Ending,
-  // The timers that were pending when that run ended.
-  pending: List<Timer<Label>>,
-  // Those of them that a service's list excused.
-  excused: List<Timer<Label>> = [],
+  // How many timers were then pending, and the first three of them.
+  pending_count: Size,
+  first_pending: List<Timer<Label>>,
+  // `left_running` reads this.
+  leaked: List<Batch<Label>>,
 }
 
 internal fn Finding.of<State: Owned + Copy, Label: Owned + Copy>(
@@ -51,26 +57,52 @@ internal fn Finding.of<State: Owned + Copy, Label: Owned + Copy>(
   run: Run<State, Label>,
 ) -> Finding<Label> {
   claim result.problem == problem and result.plan == run.plan and result.ending == run.ending
-  claim identical(result.pending, run.ledger.timers.filter(timer => timer.status is :pending))
-  claim identical(result.excused, program.excused(run))
+  claim has_timers_of(result, program, run)
 
   disturbed = run.ledger.timers.filter(timer => run.plan.any(one => {
     one.timer == timer.id or one.kind == :overtaken_by(timer.id)
   }))
+
+  // A runaway may have millions pending, so they aren't all copied.
+  var pending_count = 0, first_pending = List<Timer<Label>>()
+  for done, timer in run.ledger.timers {
+    spec so_far = run.ledger.timers[..done].filter(other => other.status is :pending)
+
+    invariant pending_count == so_far.size
+    invariant identical(first_pending, so_far[..min(so_far.size, timers_named)])
+
+    if timer.status is not :pending { continue }
+    if pending_count < timers_named { first_pending.push(timer) }
+    pending_count += 1
+  }
 
   Finding {
     problem,
     plan: run.plan,
     disturbed,
     ending: run.ending,
-    pending: run.pending(),
-    excused: program.excused(run),
+    pending_count,
+    first_pending,
+    leaked: if problem == :left_running { pack(program.left_running(run)) } else { [] },
   }
+}
+
+// Whether the finding gives the timers that this run had pending, and those that it left running.
+pub spec fn has_timers_of<State: Owned + Copy, Label: Owned + Copy>(
+  finding: Finding<Label>,
+  program: Program<State, Label>,
+  run: Run<State, Label>,
+) -> Bool {
+  pending = run.ledger.timers.filter(timer => timer.status is :pending)
+  finding.pending_count == pending.size
+    and identical(finding.first_pending, pending[..min(pending.size, timers_named)])
+    and (finding.problem != :left_running
+      or are_batches_of(finding.leaked, program.left_running(run)))
 }
 
 // The pending timers that weren't excused. It's empty if the finding is of another problem.
 pub fn Finding.left_running(self) -> List<Timer<Label>> {
-  if @problem == :left_running { unexcused(@pending, @excused) } else { [] }
+  if @problem == :left_running { unpack(@leaked) } else { [] }
 }
 
 // One sentence that gives the cause and its effect.

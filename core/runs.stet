@@ -52,7 +52,7 @@ pub fn Program.left_running(self, run: Run<State, Label>) -> List<Timer<Label>> 
 }
 
 // The pending timers of this run that the program's list excuses.
-internal fn Program.excused(self, run: Run<State, Label>) -> List<Timer<Label>> {
+pub fn Program.excused(self, run: Run<State, Label>) -> List<Timer<Label>> {
   claim result.is_empty()
     or (@runs_forever and @expectation is not none and run.ending is :out_of_time)
 

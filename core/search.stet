@@ -11,7 +11,7 @@ import ./disturbances { Disturbance }
 import ./excuses { is_among }
 import ./ledger { TimerId }
 import ./limits { Limits, is_within }
-import ./reports { Finding, Problem, Report, Sort, sort_of }
+import ./reports { Finding, Problem, Report, Sort, has_timers_of, sort_of }
 import ./runs { Program, Run, play }
 
 pub fn explore<State: Owned + Copy, Label: Owned + Copy>(

@@ -44,8 +44,7 @@ spec fn are_repeatable<State: Owned + Copy, Label: Owned + Copy>(
   every finding in findings { is_repeatable(program, limits, check, finding) }
 }
 
-// Whether running the finding's plan again gives its problem, with the same timers pending and
-// excused.
+// Whether running the finding's plan again gives its problem, its ending and its timers.
 spec fn is_repeatable<State: Owned + Copy, Label: Owned + Copy>(
   program: Program<State, Label>,
   limits: Limits,
@@ -55,8 +54,7 @@ spec fn is_repeatable<State: Owned + Copy, Label: Owned + Copy>(
   attempt(program, limits, finding.plan) is some(run)
     and has_problem(program, run, check, finding.problem)
     and finding.ending == run.ending
-    and identical(finding.pending, run.ledger.timers.filter(timer => timer.status is :pending))
-    and identical(finding.excused, program.excused(run))
+    and has_timers_of(finding, program, run)
 }
 
 // Whether the plan can be run, and each of its disturbances is a choice after those before it.

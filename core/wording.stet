@@ -2,11 +2,8 @@
 
 import ./disturbances { Disturbance }
 import ./ledger { Timer, TimerId }
-import ./reports { Finding, Report, sort_of }
+import ./reports { Finding, Report, sort_of, timers_named }
 import ./runs { Run }
-
-// A message names this many pending timers, and counts the rest.
-const timers_named = 3
 
 // Findings often differ only in which timer they hit, so this gives the smallest of each sort.
 pub fn summary<Label: Owned + Copy + Shown>(report: Report<Label>) -> Text {
@@ -14,8 +11,13 @@ pub fn summary<Label: Owned + Copy + Shown>(report: Report<Label>) -> Text {
 
   tried = report.plans_tried.with_noun("plan", "plans")
   var lines: List<Text> = ["{report.findings.size.with_noun("finding", "findings")} from {tried}:"]
-  for _, alike in report.findings.group_by(finding => sort_of(finding.problem, finding.plan)) {
-    smallest = alike.min_by(finding => total_size(finding.plan)) else panic("no group is empty")
+
+  // It groups their positions, since grouping the findings would copy them all.
+  findings = report.findings
+  positions = List.filled_by(findings.size, i => i)
+  for _, alike in positions.group_by(i => sort_of(findings[i].problem, findings[i].plan)) {
+    position = alike.min_by(i => total_size(findings[i].plan)) else panic("no group is empty")
+    smallest = findings[position]
     lines.push("- {describe(smallest)}")
     if not smallest.plan.is_empty() { lines.push("  To replay it: {as_code(smallest.plan)}") }
     if alike.size > 1 {
@@ -41,10 +43,11 @@ fn total_size(plan: [Disturbance]) -> Duration {
 }
 
 pub fn describe<Label: Owned + Copy + Shown>(finding: Finding<Label>) -> Text {
-  pending = list_timers(finding.pending)
+  pending = list_timers(finding.first_pending, finding.pending_count)
+  left = finding.left_running()
   effect: Text = match finding.problem {
     :check_failed => "the check fails"
-    :left_running => "timers are left running: {list_timers(finding.left_running())}"
+    :left_running => "timers are left running: {list_timers(left, left.size)}"
     :stalled => "timers keep firing past max_immediate_firings, and time doesn't advance: {pending}"
     :runaway if finding.ending == :out_of_timers =>
       "timers keep being set past max_timers: {pending}"
@@ -78,9 +81,10 @@ fn name<Label: Owned + Copy + Shown>(timer: Timer<Label>) -> Text {
   "{timer.label} (#{timer.id}, deadline {timer.deadline})"
 }
 
-fn list_timers<Label: Owned + Copy + Shown>(timers: [Timer<Label>]) -> Text {
-  names = timers.first_items(timers_named).map(timer => name(timer)).join(", ")
-  if timers.size > timers_named { "{names} and {timers.size - timers_named} more" } else { names }
+// `first` only needs the timers that get named.
+fn list_timers<Label: Owned + Copy + Shown>(first: [Timer<Label>], count: Size) -> Text {
+  names = first.first_items(timers_named).map(timer => name(timer)).join(", ")
+  if count > timers_named { "{names} and {count - timers_named} more" } else { names }
 }
 
 pub fn timeline<State: Owned + Copy, Label: Owned + Copy + Shown>(run: Run<State, Label>) -> Text {

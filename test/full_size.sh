@@ -23,20 +23,44 @@ fn storm(edit _state: Int, event: Event<Int>, edit clock: VirtualClock<Int>, nod
   }
 }
 
-data Crowd { size: Size, fired: List<Int> = [] }
+type Slip = fails_check | leaks_one | finishes | lists_none | stalls | runs_away
 
-// Its timers all tie, and each is set again when it fires.
+data Crowd { size: Size, slip: Slip, fired: List<Int> = [], has_slipped: Bool = false }
+
+// Its timers all tie, and each is set again when it fires. It slips when one is first out of order.
 fn crowd_step(edit crowd: Crowd, event: Event<Int>, edit clock: VirtualClock<Int>) {
   match event {
     :start => for label in 0..crowd.size { clock.set(label, 1s) }
+    :fired(-1, _) => clock.set(-1, if crowd.slip == :stalls { 0s } else { 1us })
     :fired(label, _) => {
+      is_first_slip = label != crowd.fired.size and not crowd.has_slipped
       crowd.fired.push(label)
       clock.set(label, 1h)
+      if not is_first_slip { return }
+      crowd.has_slipped = true
+      match crowd.slip {
+        :fails_check | :lists_none => {}
+        :leaks_one => clock.set(-1, 1h)
+        :finishes => clock.finish()
+        :stalls | :runs_away => clock.set(-1, 0s)
+      }
     }
   }
 }
 
-fn crowd_labels(crowd: Crowd) -> List<Int> { List.filled_by(crowd.size, label => label) }
+fn crowd_labels(crowd: Crowd) -> List<Int> {
+  if crowd.has_slipped and crowd.slip == :lists_none { return [] }
+  List.filled_by(crowd.size, label => label)
+}
+
+// Six timers fire in turn, and any that's over 20 ms late starts a storm.
+fn late_storm(edit _state: Int, event: Event<Text>, edit clock: VirtualClock<Text>) {
+  match event {
+    :start => for second in 1..=6 { clock.set("wake", 1s * second) }
+    :fired("wake", _) if clock.elapsed() % 1s <= 20ms => {}
+    :fired(_, _) => for node in 0..20 { clock.set("node {node}", 10ms) }
+  }
+}
 
 fn show<Label: Owned + Copy + Shown>(report: Report<Label>) {
   Console.print(report.summary())
@@ -53,10 +77,28 @@ fn main() -> u8 {
       program = Program { start: 0, step: storm(_, _, _, number(nodes)) }
       show(awkward.explore(program, Limits { run_for: 10s }, _ => true))
     }
-    ["crowd"] => {
-      program = Program { start: Crowd { size: 400 }, step: crowd_step, runs_forever: true }
-      limits = Limits { ..Limits.calm(10s), swaps_ties: true }
-      show(awkward.explore(program.expecting(crowd_labels), limits, crowd => crowd.fired.is_sorted()))
+    ["late", "storm"] => {
+      limits = Limits { ..Limits.calm(10s), max_lateness: 50ms }
+      show(awkward.explore(Program { start: 0, step: late_storm }, limits, _ => true))
+    }
+    ["crowd", "that", word] => {
+      slip = Slip.from_name(word) else panic("there's no such slip")
+      program = Program { start: Crowd { size: 400, slip }, step: crowd_step, runs_forever: true }
+      limits = Limits {
+        ..Limits.calm(10s),
+        swaps_ties: true,
+        max_immediate_firings: 10,
+        max_firings: 500,
+      }
+
+      report = awkward.explore(program.expecting(crowd_labels), limits, crowd => {
+        slip != :fails_check or crowd.fired.is_sorted()
+      })
+
+      show(report)
+      if report.findings.all(one => one.left_running().map(timer => timer.label) == [-1]) {
+        Console.print("Each leaves just -1 running.")
+      }
     }
     else => panic("there's no such case")
   }
@@ -94,10 +136,17 @@ expect 1000 "storm 3" "1 finding from 1 plan:" \
 expect 1000 "storm 20" "1 finding from 1 plan:" \
   "Even on time, timers keep being set past max_timers: 4 (#157894, deadline 50ms), 5 (#157895, deadline 50ms), 7 (#157896, deadline 50ms) and 2842108 more."
 expect 1000 "storm 50" "1 finding from 1 plan:" "timers keep being set past max_timers"
+expect 1000 "late storm" "6 findings from" "is 20.001ms late, timers keep being set past max_timers"
 
 all="79,800 findings from 79,801 plans:"
 swap="If 1 (#1, deadline 1s) wins a tie with 0 (#0, deadline 1s),"
-expect 500 "crowd" "$all" "$swap the check fails."
+expect 500 "crowd that fails_check" "$all" "$swap the check fails."
+expect 500 "crowd that leaks_one" "$all" "Each leaves just -1 running." \
+  "$swap timers are left running: -1 (#401, deadline 3601s)."
+expect 500 "crowd that finishes" "$all" "$swap timers are left running:" "and 397 more."
+expect 500 "crowd that lists_none" "$all" "$swap timers are left running:" "and 397 more."
+expect 500 "crowd that stalls" "$all" "$swap timers keep firing past max_immediate" "and 398 more."
+expect 500 "crowd that runs_away" "$all" "$swap timers keep firing past max_firings" "and 398 more."
 
 status=0
 for id in $running; do wait "$id" || status=1; done

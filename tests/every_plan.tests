@@ -149,8 +149,8 @@ test "the search finds just what trying every plan finds" (
     replayed = awkward.replay(program, limits, finding.plan)
     expect finding.left_running() == left_running(replayed, runs_forever, list)
     expect finding.left_running() == program.left_running(replayed)
-    expect (finding.excused + finding.left_running()).sorted_by(timer => timer.id)
-      == finding.pending
+    expect (program.excused(replayed) + finding.left_running()).sorted_by(timer => timer.id)
+      == replayed.pending()
   }
 
   // Plans that differ only in their sizes are reported once.
@@ -218,7 +218,8 @@ test "rounding changes nothing but sizes, and does so whenever the round plan ha
 
       if problems_of(run, runs_forever, list, odds).has(shrunk.problem) {
         expect finding.problem == shrunk.problem and finding.plan == round
-        expect finding.pending == run.pending()
+        expect finding.ending == run.ending and finding.pending_count == run.pending().size
+        expect finding.first_pending == run.pending().first_items(3)
         expect finding.disturbed == shrunk.disturbed.map(timer => run.ledger.timers[timer.id])
         expect finding.problem != :left_running
           or finding.left_running() == left_running(run, runs_forever, list)

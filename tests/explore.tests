@@ -28,7 +28,7 @@ test "a late reply loses to its timeout, and is then left running" {
   report = awkward.explore(request(970ms), limits, state => not state.has_timed_out)
   plan: List<Disturbance> = [at(0, :late(30ms + 1us))]
   expect found(report) == [(:check_failed, plan), (:left_running, plan)]
-  expect report.findings[1].pending.map(timer => timer.label) == ["reply"]
+  expect report.findings[1].left_running().map(timer => timer.label) == ["reply"]
 }
 
 test "lateness beyond the limit isn't reported" {

@@ -210,7 +210,8 @@ test "each finding replays, and doesn't if its last disturbance is a microsecond
     seen => looks_normal(seen, usual, slack),
   ).findings {
     run = awkward.replay(program, allowed, finding.plan)
-    expect shows(run, finding.problem, usual, slack) and run.pending() == finding.pending
+    expect shows(run, finding.problem, usual, slack) and finding.pending_count == run.pending().size
+    expect finding.first_pending == run.pending().first_items(3)
 
     var plan = copy finding.plan
     last = plan.pop() else continue

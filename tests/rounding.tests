@@ -158,7 +158,7 @@ test "every kind of problem is rounded, and has the timers of the run with its r
   limits = Limits { ..only_late, max_immediate_firings: 5, max_firings: 9, round_to: 10ms }
   report = awkward.explore(program, limits, _ => true)
   expect plans(report) == [[at(0, :late(30ms))]] and report.has(problem)
-  expect report.findings[0].pending.map(timer => timer.deadline) == [deadline]
+  expect report.findings[0].first_pending.map(timer => timer.deadline) == [deadline]
 }
 
 test "a size is rounded as far as its limit, but never past it" {

@@ -20,7 +20,7 @@ fn leaks<State: Owned + Copy>(
     replayed = awkward.replay(program, limits, finding.plan)
     expect finding.problem == :left_running
     expect program.left_running(replayed) == finding.left_running()
-    (finding.plan, names(finding.pending), names(finding.left_running()))
+    (finding.plan, names(replayed.pending()), names(finding.left_running()))
   })
 }
 
@@ -136,16 +136,21 @@ test "an entry goes to the first pending timer that was set, and not the first t
 test "a finding's sentence names and counts only the timers that weren't excused" {
   program = service(alarms(List.filled_by(7, n => ("t{n}", 20s))), ["t6", "t0", "t2"])
   finding = awkward.explore(program, limits, _ => true).findings[0]
-  expect finding.pending.size == 7 and names(finding.excused) == "t0 #0, t2 #2, t6 #6"
+  replayed = awkward.replay(program, limits, finding.plan)
+  expect finding.pending_count == 7 and names(program.excused(replayed)) == "t0 #0, t2 #2, t6 #6"
   expect finding.describe()
     == "Even on time, timers are left running: t1 (#1, deadline 20s), t3 (#3, deadline 20s), "
       + "t4 (#4, deadline 20s) and 1 more."
 }
 
 test "a run that fails its check and leaks has a finding for each" {
-  report = awkward.explore(service(alarms([("a", 1h), ("b", 1h)]), ["a"]), limits, _ => false)
-  expect report.findings.map(one => (one.problem, names(one.excused), names(one.left_running())))
-    == [(:check_failed, "a #0", ""), (:left_running, "a #0", "b #1")]
+  program = service(alarms([("a", 1h), ("b", 1h)]), ["a"])
+  found = awkward.explore(program, limits, _ => false).findings.map(finding => {
+    excused = program.excused(awkward.replay(program, limits, finding.plan))
+    (finding.problem, names(excused), names(finding.left_running()))
+  })
+
+  expect found == [(:check_failed, "a #0", ""), (:left_running, "a #0", "b #1")]
 }
 
 fn refuse_to_list(_ticks: Int) -> List<Text> { panic("a run that's cut off has no final state") }
@@ -160,10 +165,11 @@ test "a run that's cut off isn't asked for its list, and is reported as if it ha
   expect plain.left_running(awkward.run(plain, tight)) == []
 }
 
-test "a finding of a program with no list can be written without naming its excuses" {
-  pending = awkward.run(ticker(1s), limits).pending()
-  expect awkward.explore(ticker(1s), limits, _ => true).findings
-    == [Finding { problem: :left_running, plan: [], disturbed: [], ending: :out_of_time, pending }]
+test "a finding is plain data, which can be taken apart, rebuilt and printed" {
+  finding = awkward.explore(ticker(1s), limits, _ => true).findings[0]
+  expect finding is Finding { problem: :left_running, plan: [], disturbed: [], .. }
+  expect Finding { ..finding, plan: [] }.left_running() == awkward.run(ticker(1s), limits).pending()
+  expect "{finding}".contains("tick")
 }
 
 // A Path has no `==`, so neither does this.
