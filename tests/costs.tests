@@ -1,7 +1,7 @@
 // What a search costs. Time varies with the machine, so these count plans and allocated bytes.
 import awkward { Disturbance, Event, Finding, Limits, Problem, Program, VirtualClock }
 import sim
-import ./programs { at }
+import ./programs { at, ticker }
 import ./scripts { Small }
 
 // It polls until the calendar says that 100 ms have passed.
@@ -175,4 +175,11 @@ test "whatever its problem, a finding only grows by the labels that a crowd leav
   label_bytes = if slip is :finishes | :lists_none { 8 } else { 0 }
   bytes_per_timer = (bytes_per_finding(60, slip) - bytes_per_finding(20, slip)) / 40
   expect bytes_per_timer <= label_bytes
+}
+
+test "a fast ticker takes about as many plans as a slow one" {
+  (period, max_lateness): (Duration, Duration) = each((1s, 50ms), (100us, 50ms), (1ms, 1s))
+  program = Program { ..ticker(period), runs_forever: true }
+  report = awkward.explore(program, Limits { run_for: period * 100, max_lateness }, _ => true)
+  expect report.passed() and report.plans_tried <= 40 * 100 + 1
 }
