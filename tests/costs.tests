@@ -183,3 +183,31 @@ test "a fast ticker takes about as many plans as a slow one" {
   report = awkward.explore(program, Limits { run_for: period * 100, max_lateness }, _ => true)
   expect report.passed() and report.plans_tried <= 40 * 100 + 1
 }
+
+// Each timer sets the next. If `may_stall`, one that's a millisecond late starts a loop instead.
+fn relay(
+  edit deadline: Duration,
+  event: Event<Size>,
+  edit clock: VirtualClock<Size>,
+  delays: [Duration],
+  may_stall: Bool,
+) {
+  next = if event is :fired(position, _) { position + 1 } else { 0 }
+  if may_stall and clock.elapsed() - deadline >= 1ms {
+    clock.set(next, 0s)
+  } else if delays.get(next) is some(delay) {
+    deadline = clock.elapsed() + delay
+    clock.set(next, delay)
+  }
+}
+
+test "a timer with no other to pass is only made late by the powers of ten" (
+  drawn: [u8; 12],
+  may_stall: Bool,
+) {
+  delays = drawn.map(micros => 1us * micros)
+  program = Program { start: 0s, step: relay(_, _, _, delays, may_stall) }
+  limits = Limits { ..Limits.calm(1s), max_lateness: 1ms, max_immediate_firings: 20 }
+  report = awkward.explore(program, limits, _ => true)
+  expect report.has(:stalled) == may_stall and report.plans_tried == 1 + 4 * delays.size
+}

@@ -21,6 +21,14 @@ fn is_tried(size: Duration, limit: Duration, edges: [Duration]) -> Bool {
 // These stand for the deadlines of timers that are only set if this one is late.
 fn due_if_late(timer: TimerId) -> List<Duration> { [5us * timer, 3us * timer + 20us] }
 
+// Whether this timer was set in the other's step, or in that of one which follows from it.
+fn follows_from(ledger: Ledger<Int>, timer: TimerId, other: TimerId) -> Bool {
+  actions = ledger.history.map(entry => entry.action)
+  set = actions.find(:set(timer)) else panic("every timer was set")
+  actions[..set].last_where(action => action is :fired(_)) is some(:fired(setter))
+    and (setter == other or follows_from(ledger, setter, other))
+}
+
 // What's tried on this timer, which fires at this position in the history.
 fn kinds_at(ledger: Ledger<Int>, position: Size, fired: TimerId) -> List<Kind> {
   now = ledger.history[position].at
@@ -33,7 +41,8 @@ fn kinds_at(ledger: Ledger<Int>, position: Size, fired: TimerId) -> List<Kind> {
 
   step_before =
     ledger.history[..position].last_where(entry => entry.action is :fired(_))?.at else 0s
-  due_times = ledger.timers.map(timer => timer.due) + due_if_late(fired)
+  passers = ledger.timers.filter(timer => not follows_from(ledger, timer.id, fired))
+  due_times = passers.map(timer => timer.due) + due_if_late(fired)
   to_any = due_times.filter(due => due > now).map(due => due - now)
   to_pending = pending.map(timer => timer.due - now)
 
