@@ -172,7 +172,7 @@ Sizes are given to the microsecond, unless you set `round_to` to the unit that y
 - A summary picks the smallest finding of each sort by the sizes that are reported, and a tie goes to the first. So it may show another finding than it does with rounding off.
 
 ## What the search covers
-It disturbs every firing, but **it samples the sizes, so "no problems" isn't a proof.** It tries each limit, the powers of ten below it, the delays that reach or just pass another timer's deadline, and the jump back to the step before. Those deadlines include the ones that are only set because a timer is late, such as a retry's, so a late timer is tried in every place among the others that it can reach, unless its longest lateness gets the run cut off, which is reported. It then shrinks what fails by bisection, to the microsecond. A failure that needs some other narrow range of sizes can be missed, such as a suspension before a request that makes its reply land between two other timers.
+It disturbs every firing, but **it samples the sizes, so "no problems" isn't a proof.** It tries each limit, the powers of ten below it, the delays that reach or just pass another timer's deadline, and the jump back to the step before. Those deadlines include the ones that are only set because a timer is late, such as a retry's, so a late timer is tried in every place among the others that it can reach, unless its longest lateness gets the run cut off, which is reported. It isn't aimed at the timers that its own step sets, or that theirs go on to set, since those can't pass it. The search then shrinks what fails by bisection, to the microsecond. A failure that needs some other narrow range of sizes can be missed, such as a suspension before a request that makes its reply land between two other timers.
 
 **Of the runaways, only the first finding of each sort is shrunk,** since each try is such a long run. A *sort* is a problem with a sequence of kinds of disturbance, such as a runaway after a jump back. A later one keeps the first sizes that the search found to cause it, so smaller ones may cause it too. It's still rounded, and it still replays. A summary goes by the sizes that are reported, so it may show a finding that wasn't shrunk, or pass over one that would have shrunk further.
 

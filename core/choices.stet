@@ -3,7 +3,7 @@
 
 import sorted { SortedMap }
 import ./disturbances { Disturbance, Kind }
-import ./ledger { Ledger, TimerId }
+import ./ledger { Entry, Ledger, TimerId }
 import ./limits { Limits }
 
 // Lists the disturbances that could come next in this run, after any that it already has. Those
@@ -18,7 +18,7 @@ pub fn choices<Label: Owned + Copy>(
   claim disturbs_every_firing(result, ledger, limits)
 
   last_disturbed = ledger.history.find_last_where(entry => entry.action is :disturbed(_)) else -1
-  due_times = ledger.timers.map(timer => timer.due).sorted()
+  by_due = ledger.timers.map(timer => (timer.due, timer.id)).sorted()
   var found = List<Disturbance>(), pending = Agenda.new(), previous_step = 0s
   for position, entry in ledger.history {
     invariant every earlier in 0..position {
@@ -35,7 +35,8 @@ pub fn choices<Label: Owned + Copy>(
         _ = pending.remove((ledger.timers[timer].due, timer))
         if position > last_disturbed {
           firing = Firing { timer, at: entry.at, previous_step }
-          found.append(firing.choices(pending, due_times, due_times_if_late(timer), limits))
+          passing = firing.due_times_in_reach(by_due, ledger.history[position..], limits)
+          found.append(firing.choices(pending, passing + due_times_if_late(timer), limits))
         }
 
         previous_step = entry.at
@@ -57,21 +58,37 @@ fn due_between(agenda: Agenda, first: Duration, last: Duration) -> List<(Duratio
 
 data Firing { timer: TimerId, at: Duration, previous_step: Duration }
 
-// `others` has the other pending timers. `due_times` is for the whole run, and `due_if_late` for
-// the one in which this timer is held back.
-fn Firing.choices(
+// When the timers are due that could pass this one if it's late. That includes some that aren't set
+// yet, but none that's set in its own step, or in the step of one that follows from it in that way.
+// `by_due` has all of the run's timers, and `history` begins with this firing.
+fn Firing.due_times_in_reach(
   self,
-  others: Agenda,
-  due_times: [Duration],
-  due_if_late: [Duration],
+  by_due: [(Duration, TimerId)],
+  history: [Entry],
   limits: Limits,
-) -> List<Disturbance> {
+) -> List<Duration> {
+  reach = @at + limits.max_lateness
+  var followers = Set<TimerId>(), is_following = false
+  for entry in history {
+    if entry.at >= reach { break }
+    match entry.action {
+      :fired(id) => is_following = id == @timer or followers.has(id)
+      :set(id) => if is_following { followers.add(id) }
+      :canceled(_) | :disturbed(_) => {}
+    }
+  }
+
+  first = by_due.partition_point(((due, _)) => due <= @at)
+  end = by_due.partition_point(((due, _)) => due <= reach)
+  by_due[first..end].filter(((_, id)) => not followers.has(id)).map(((due, _)) => due)
+}
+
+// `others` has the other pending timers, and `passing` says when those that could pass it are due.
+fn Firing.choices(self, others: Agenda, passing: [Duration], limits: Limits) -> List<Disturbance> {
   claim has_each_limit(result, @timer, limits)
 
   // A late timer can be passed by one that isn't set yet, but nothing is set in a suspension.
-  first = due_times.partition_point(due => due <= @at)
-  end = due_times.partition_point(due => due <= @at + limits.max_lateness)
-  lateness = sizes(limits.max_lateness, (due_times[first..end] + due_if_late).map(due => due - @at))
+  lateness = sizes(limits.max_lateness, passing.map(due => due - @at))
   falling_due = due_between(others, @at + 1us, @at + limits.max_suspension)
   suspensions = sizes(limits.max_suspension, falling_due.map(((due, _)) => due - @at))
 

@@ -62,6 +62,10 @@ fn late_storm(edit _state: Int, event: Event<Text>, edit clock: VirtualClock<Tex
   }
 }
 
+fn tick(edit _state: Int, _event: Event<Int>, edit clock: VirtualClock<Int>, period: Duration) {
+  clock.set(0, period)
+}
+
 fn show<Label: Owned + Copy + Shown>(report: Report<Label>) {
   Console.print(report.summary())
 }
@@ -99,6 +103,14 @@ fn main() -> u8 {
       if report.findings.all(one => one.left_running().map(timer => timer.label) == [-1]) {
         Console.print("Each leaves just -1 running.")
       }
+    }
+    ["ticker", micros, "late", millis] => {
+      period = 1us * number(micros)
+      program = Program { start: 0, step: tick(_, _, _, period), runs_forever: true }
+      limits = Limits { run_for: period * 2000, max_lateness: 1ms * number(millis) }
+      report = awkward.explore(program, limits, _ => true)
+      show(report)
+      if report.plans_tried < 100_000 { Console.print("It took under 100,000 plans.") }
     }
     else => panic("there's no such case")
   }
@@ -147,6 +159,9 @@ expect 500 "crowd that finishes" "$all" "$swap timers are left running:" "and 39
 expect 500 "crowd that lists_none" "$all" "$swap timers are left running:" "and 397 more."
 expect 500 "crowd that stalls" "$all" "$swap timers keep firing past max_immediate" "and 398 more."
 expect 500 "crowd that runs_away" "$all" "$swap timers keep firing past max_firings" "and 398 more."
+
+expect 500 "ticker 100 late 50" "no problems" "under 100,000 plans"
+expect 500 "ticker 1000 late 1000" "no problems" "under 100,000 plans"
 
 status=0
 for id in $running; do wait "$id" || status=1; done
