@@ -180,9 +180,31 @@ It disturbs every firing, but **it samples the sizes, so "no problems" isn't a p
 
 **A problem hides others of its kind that need more disturbances,** until it's mended. So a timer that's left running on time hides a different one that lateness leaves. An excused timer is no problem, so it hides nothing.
 
-Each plan is a whole run, and there are about 40 plans for each firing, or more when many timers are pending. With a trivial step, 1,000 firings took under a second, 5,000 took 22 s, and 500 timers that were all pending at once took 5 s. Each extra disturbance multiplies the cost: with two, 30 firings take about as long as 1,000 do with one.
+## What a search costs
+Each plan is a whole run, and there are about 40 plans for each firing, or more when many timers are pending. So twice the firings take four times as long, and each extra disturbance multiplies the cost. These times are for a trivial step, with the default limits unless a row says otherwise. A built program takes about as long as an optimized test.
 
-A long list is cheapest in the order in which its timers were set. In another order, its cost can grow with the square of its length. With 2,000 different labels pending, a search of 100 firings took 0.4 s with the list in order, and 5 s with it backward.
+| Search | `stet test` | `stet test --optimized` |
+|-|-:|-:|
+| A ticker with 1,000 firings, whatever its period | 5 s | 1.5 s |
+| The same with 2,000 | 20 s | 5 s |
+| The same with 5,000 | 120 s | 30 s |
+| The same with 30, and two disturbances | 3 s | 1.5 s |
+| 500 timers that all tie | 13 s | 4 s |
+| A ticker of 100ms that catches up, with 30 firings on time and two disturbances | 65 s | 16 s |
+| The same with `max_suspension: 1s` | 3.5 s | 1 s |
+| A wait of 100ms on the calendar, which polls every 1ms, with `run_for: 1h` | 105 s | 40 s |
+| The same with `max_firings: 10_000` | 2 s | 1 s |
+
+**A test is stopped after 30 s.** To give it longer, begin it with a line such as `set_time_limit(5m)`. To make it faster, run `stet test --optimized`, which takes a few seconds more to build. Or give it less to search, with a shorter `run_for`, fewer disturbances, or just the kinds that you need on top of `Limits.calm`.
+
+**A disturbance that adds firings costs more** than the run on time suggests, since each run with it is longer. With two disturbances, each added firing is disturbed too.
+- A ticker that keeps to a schedule catches up on every tick that it missed. Lower `max_suspension` and `max_lateness`, and `max_jump_forward` if its schedule follows the calendar.
+- A wait on the calendar is lengthened by a jump back. Lower `max_jump_back`, or `run_for`.
+- A runaway goes on until `max_firings` or `max_timers`, and a stall until `max_immediate_firings`. Lower those to a little more than any healthy run needs, even a disturbed one, and the loop is reported much sooner.
+
+A long list is cheapest in the order in which its timers were set. In another order, its cost can grow with the square of its length. With 2,000 different labels pending, a plain test of 100 firings took 1 s with the list in order, and 25 s with it backward.
+
+**Memory.** With small labels, a runaway takes 200 to 400 MB at the default limits. It takes more if a single step sets millions of timers. A finding takes under 1 KB, plus the timers that it leaves running. Those take little more than their labels if they were set together with one delay, and otherwise about 80 bytes each. So the 79,800 findings of 400 tied timers take 50 MB, or 350 MB if each leaves all 400 running.
 
 ## What's proved
 These are proved for a step function that makes any calls to the clock in any order, and a check and a list that can give any answer after any number of steps, with texts as labels (proved.stet). They're about calls that return, so they say nothing once your code panics.
@@ -226,10 +248,11 @@ A *problem* here is one of four kinds: a failed check, timers left running, a st
 - The search checks each plan against the limits before it runs it, and again as it reports it. That check is proved to match the limits.
 
 ## What's only tested
-- **The clock,** against a plain model on generated programs: the order of ties and overdue timers, swaps, suspensions, `finish`, and that a disturbance happens when it gets its chance.
+- **The clock,** against a plain model on generated programs: the order of ties and overdue timers, swaps, suspensions, `finish`, where a runaway is cut off, and that a disturbance happens when it gets its chance.
 - **Which plans are tried,** against a search that replays every plan of up to three disturbances, on programs so small that no size is skipped. That covers swaps, lags, combinations, services with lists, that each distinct finding is reported once, and that a run that was cut off isn't disturbed further. The sizes below each limit are compared with a plain list of those promised above, and the places that a late timer reaches with a replay of every lateness.
 - **Shrinking.** Examples check that each disturbance in a plan is shrunk, and generated programs check which runaways are shrunk, and that a shrunk, unrounded finding goes away when its last one is a microsecond smaller. Bisection may not find the smallest size of all, if a problem comes and goes as the size grows.
 - **That rounding changes no finding's problem or place in the report, nor the count of plans.** Generated programs compare each rounded report with the exact one, rounded in a plain way.
+- **Costs.** Tests count the plans and the allocated bytes of small searches, and test/full_size.sh checks the answers and peak memory of large ones. The times above were measured by hand.
 - **That a step can't copy its clock, make another or reach inside it,** even in a test. The compiler refuses those, and test/one_clock.sh tries each way.
 - **That a program with no list can use labels that have no `==`,** by an example.
 - **The words** of summaries and timelines, which finding a summary picks, and the default limits, by examples. Generated programs check that a summary says "no problems" just when there are none.
