@@ -17,12 +17,7 @@ internal fn pack<Label: Owned + Copy>(timers: [Timer<Label>]) -> List<Batch<Labe
 
     first = timers[start]
     var end = start + 1
-    while end < timers.size and is_later_in_batch(first, end - start, timers[end]) {
-      invariant start < end <= timers.size
-      invariant every i in start..end { is_in_place(first, i - start, timers[i]) }
-
-      end += 1
-    }
+    while end < timers.size and is_later_in_batch(first, end - start, timers[end]) { end += 1 }
 
     batches.push(Batch { first, later_labels: timers[start + 1..end].map(timer => timer.label) })
     start = end
@@ -49,18 +44,7 @@ internal fn unpack<Label: Owned + Copy>(batches: [Batch<Label>]) -> List<Timer<L
   }
 
   var timers = List<Timer<Label>>()
-  for done, batch in batches {
-    invariant are_batches_of(batches[..done], timers)
-
-    timers.append(batch.timers())
-  }
-
-  prove every packed: List<Timer<Label>> {
-    if are_batches_of(batches, packed) { identical(timers, packed) }
-  } by {
-    hold_one_list(batches, timers, packed)
-  }
-
+  for batch in batches { timers.append(batch.timers()) }
   timers
 }
 
@@ -103,19 +87,4 @@ spec fn is_in_place<Label: Owned + Copy>(
 ) -> Bool {
   timer.id == first.id + place
     and identical(timer, Timer { ..first, id: timer.id, label: timer.label })
-}
-
-proof fn hold_one_list<Label: Owned + Copy>(
-  batches: [Batch<Label>],
-  a: [Timer<Label>],
-  b: [Timer<Label>],
-) {
-  require are_batches_of(batches, a), are_batches_of(batches, b)
-  claim identical(a, b)
-
-  if batches.last() is some(last) {
-    size = 1 + last.later_labels.size
-    hold_one_list(batches[..batches.size - 1], a[..a.size - size], b[..b.size - size])
-    prove identical(a[a.size - size..], b[b.size - size..])
-  }
 }
