@@ -1,9 +1,6 @@
-import awkward { Disturbance, Limits, Report }
-import ./programs { alarms, at, request, ticker }
-
-fn plans(report: Report<Text>) -> List<List<Disturbance>> {
-  report.findings.filter(finding => finding.problem == :check_failed).map(finding => finding.plan)
-}
+import awkward { Limits }
+import ./helpers { at, plans_that_fail_check }
+import ./programs { alarms, request, ticker }
 
 test "a timeout that only wins after both a suspension and a swap is found" {
   one = Limits { ..Limits.calm(10s), max_suspension: 1m, swaps_ties: true }
@@ -11,7 +8,7 @@ test "a timeout that only wins after both a suspension and a swap is found" {
 
   two = Limits { ..one, max_disturbances: 2 }
   report = awkward.explore(request(200ms), two, state => not state.has_timed_out)
-  expect plans(report) == [[at(0, :suspension(800ms)), at(0, :overtaken_by(1))]]
+  expect plans_that_fail_check(report) == [[at(0, :suspension(800ms)), at(0, :overtaken_by(1))]]
 }
 
 test "a timer isn't held back twice to get round the limit" {
@@ -22,7 +19,7 @@ test "a timer isn't held back twice to get round the limit" {
 test "a problem that one disturbance causes isn't reported again with two" {
   limits = Limits { run_for: 10s, max_suspension: 0s, max_disturbances: 2 }
   report = awkward.explore(request(970ms), limits, state => not state.has_timed_out)
-  expect plans(report) == [[at(0, :late(30ms + 1us))]]
+  expect plans_that_fail_check(report) == [[at(0, :late(30ms + 1us))]]
 }
 
 const lateness_twice = Limits { ..Limits.calm(10s), max_lateness: 50ms, max_disturbances: 2 }
@@ -31,7 +28,7 @@ test "failing pairs that begin or end alike are all reported" {
   program = alarms([("a", 1s), ("b", 2s), ("c", 3s)])
   report =
     awkward.explore(program, lateness_twice, diary => diary.count(line => line.1 % 1s > 0s) < 2)
-  expect plans(report) == [
+  expect plans_that_fail_check(report) == [
     [at(0, :late(1us)), at(1, :late(1us))],
     [at(0, :late(1us)), at(2, :late(1us))],
     [at(1, :late(1us)), at(2, :late(1us))],
@@ -44,7 +41,7 @@ test "each disturbance in a plan is shrunk" {
     diary[0].1 < 1s + 12_345us or diary[1].1 < 2s + 23_456us
   })
 
-  expect plans(report) == [[at(0, :late(12_345us)), at(1, :late(23_456us))]]
+  expect plans_that_fail_check(report) == [[at(0, :late(12_345us)), at(1, :late(23_456us))]]
 }
 
 test "a disturbance that follows a swap is shrunk" {
@@ -54,14 +51,14 @@ test "a disturbance that follows a swap is shrunk" {
     diary[0] != ("b", 1s) or diary[1] != ("a", 1s) or diary[2].1 < 2s + 12_345us
   })
 
-  expect plans(report) == [[at(0, :overtaken_by(1)), at(2, :late(12_345us))]]
+  expect plans_that_fail_check(report) == [[at(0, :overtaken_by(1)), at(2, :late(12_345us))]]
 }
 
 test "a problem that takes five disturbances is found" {
   limits = Limits { ..Limits.calm(10s), max_lateness: 1us, max_disturbances: 5 }
   program = alarms(List.filled_by(5, n => ("{n}", 1s * n)))
   report = awkward.explore(program, limits, diary => diary.any(line => line.1 % 1s == 0s))
-  expect plans(report) == [List.filled_by(5, timer => at(timer, :late(1us)))]
+  expect plans_that_fail_check(report) == [List.filled_by(5, timer => at(timer, :late(1us)))]
 }
 
 test "three swaps reach every order of four tied timers" {

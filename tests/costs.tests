@@ -1,7 +1,8 @@
 // What a search costs. Time varies with the machine, so these count plans and allocated bytes.
 import awkward { Disturbance, Event, Finding, Limits, Problem, Program, VirtualClock }
 import sim
-import ./programs { at, ticker }
+import ./helpers { at }
+import ./programs { ticker }
 import ./scripts { Small }
 
 // It polls until the calendar says that 100 ms have passed.

@@ -2,9 +2,8 @@
 // microseconds, so the real search has no size to skip, and the two have to agree exactly.
 // Rounding is compared with a plain version too, on larger sizes.
 import awkward { Disturbance, Kind, Limits, Problem, Program, Run, Timer }
+import ./helpers { Plan, found }
 import ./scripts { Request, Script, Seen, Small, scripted }
-
-type Plan = List<Disturbance>
 
 // A verdict that any change in the order of firings, or in either clock, might flip.
 fn is_lucky(seen: Seen, odds: Int) -> Bool {
@@ -44,10 +43,10 @@ fn problems_of(
   if run.ending == :stalled { return [:stalled] }
   if run.ending is :out_of_firings | :out_of_timers { return [:runaway] }
 
-  var found = List<Problem>()
-  if not is_lucky(run.state, odds) { found.push(:check_failed) }
-  if not left_running(run, runs_forever, list).is_empty() { found.push(:left_running) }
-  found
+  var problems = List<Problem>()
+  if not is_lucky(run.state, odds) { problems.push(:check_failed) }
+  if not left_running(run, runs_forever, list).is_empty() { problems.push(:left_running) }
+  problems
 }
 
 // Whether or not they can happen, or the limits allow them.
@@ -139,9 +138,9 @@ test "the search finds just what trying every plan finds" (
   odds = 7 + 20 * rarity
   expected = try_every_plan(program, limits, list, odds)
   report = awkward.explore(program, limits, seen => is_lucky(seen, odds))
-  found = report.findings.map(finding => (finding.problem, finding.plan))
+  failures = found(report)
   expect report.plans_tried == expected.plans_tried
-  expect found.all(failure => expected.failures.has(failure))
+  expect failures.all(failure => expected.failures.has(failure))
   expect report.passed() == expected.failures.is_empty()
   expect (report.summary() == "no problems") == expected.failures.is_empty()
 
@@ -154,7 +153,7 @@ test "the search finds just what trying every plan finds" (
   }
 
   // Plans that differ only in their sizes are reported once.
-  expect found.map(without_sizes).sorted()
+  expect failures.map(without_sizes).sorted()
     == Set.of(expected.failures.map(without_sizes)).keys().sorted()
 }
 

@@ -1,11 +1,8 @@
-import awkward { Disturbance, Event, Limits, Problem, Program, Report, TimerId, VirtualClock }
-import ./programs { alarms, at, request, ticker }
+import awkward { Disturbance, Event, Limits, Problem, Program, TimerId, VirtualClock }
+import ./helpers { at, found, plans }
+import ./programs { alarms, request, ticker }
 
 const calm = Limits.calm(10s)
-
-fn found(report: Report<Text>) -> List<(Problem, List<Disturbance>)> {
-  report.findings.map(finding => (finding.problem, finding.plan))
-}
 
 test "a program with room to spare passes" {
   report =
@@ -183,7 +180,7 @@ test "every firing of a long run is disturbed, and each finding is kept" {
 test "each timer in a large tie gets to go first" {
   program = alarms(List.filled_by(30, n => ("{n}", 1s)))
   report = awkward.explore(program, Limits { ..calm, swaps_ties: true }, diary => diary[0].0 == "0")
-  expect report.findings.map(finding => finding.plan).sorted_by(plan => "{plan}")
+  expect plans(report).sorted_by(plan => "{plan}")
     == List.filled_by(29, n => [at(0, :overtaken_by(n + 1))].list()).sorted_by(plan => "{plan}")
 }
 

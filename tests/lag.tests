@@ -1,6 +1,7 @@
 // A lag makes every timer a little late, for the rest of the run.
-import awkward { Disturbance, Event, Limits, Problem, Program, Report, TimerId, VirtualClock }
-import ./programs { Diary, alarms, at, ticker }
+import awkward { Disturbance, Event, Limits, Problem, Program, TimerId, VirtualClock }
+import ./helpers { at, found }
+import ./programs { Diary, alarms, ticker }
 
 const one_lag = Limits { ..Limits.calm(10s), max_lag: 20ms }
 const roomy = Limits { run_for: 10s, max_lag: 20ms, max_disturbances: 3 }
@@ -127,10 +128,6 @@ test "a timeline shows a lag once, where it begins" {
     "    10.01s  end: out_of_time",
     "    10.01s  pending tick (#2, deadline 12.02s)",
   ]
-}
-
-fn found(report: Report<Text>) -> List<(Problem, List<Disturbance>)> {
-  report.findings.map(finding => (finding.problem, finding.plan))
 }
 
 test "the search finds lateness that adds up" {

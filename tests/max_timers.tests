@@ -1,6 +1,7 @@
 // Runs that are cut off for setting too many timers.
 import awkward { Event, Limits, Program, VirtualClock }
-import ./programs { at, ticker }
+import ./helpers { at, plans, refuse_to_list }
+import ./programs { ticker }
 
 const limits = Limits { run_for: 10s, max_timers: 10 }
 
@@ -12,8 +13,6 @@ fn broadcast(edit firings: Int, event: Event<Int>, edit clock: VirtualClock<Int>
     if node != sender { clock.set(node, 10ms) }
   }
 }
-
-fn refuse_to_list(_firings: Int) -> List<Int> { panic("a run that's cut off has no final state") }
 
 test "a storm is a runaway, which isn't checked, asked for its list or disturbed" {
   (max_firings, words): (Size, Text) =
@@ -87,6 +86,6 @@ test "a runaway's sentence names the limit of the run with its reported size" {
   only_late = Limits { ..Limits.calm(10s), max_lateness: 50ms, round_to }
   tight = Limits { ..only_late, max_firings: 8, max_timers: 10 }
   report = awkward.explore(Program { start: 0s, step: tick_if_late }, tight, _ => true)
-  expect report.findings.map(finding => finding.plan) == [[at(0, :late(size))]]
+  expect plans(report) == [[at(0, :late(size))]]
   expect report.findings[0].describe().contains(words)
 }

@@ -1,7 +1,8 @@
 import awkward { Event, Limits, Program, TimerId, VirtualClock }
 import sim
 import tasks
-import ./programs { alarms, at, ticker }
+import ./helpers { at }
+import ./programs { alarms, ticker }
 
 const a_minute = Limits { run_for: 1m }
 

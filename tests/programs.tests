@@ -1,5 +1,5 @@
 // Small programs that several test files run.
-import awkward { Disturbance, Event, Kind, Program, TimerId, VirtualClock }
+import awkward { Event, Program, TimerId, VirtualClock }
 
 // What a program saw: each timer's label, with the elapsed time when it fired.
 pub type Diary = List<(Text, Duration)>
@@ -36,15 +36,15 @@ fn ticker_step(
   clock.set("tick", period)
 }
 
-pub data Request { timeout: TimerId = 0, has_timed_out: Bool = false }
+pub data Caller { timeout: TimerId = 0, has_timed_out: Bool = false }
 
 // Timer 0 is a reply that comes after this delay, and timer 1 is its timeout of a second.
-pub fn request(reply_after: Duration) -> Program<Request, Text> {
-  Program { start: Request {}, step: request_step(_, _, _, reply_after) }
+pub fn request(reply_after: Duration) -> Program<Caller, Text> {
+  Program { start: Caller {}, step: request_step(_, _, _, reply_after) }
 }
 
 fn request_step(
-  edit state: Request,
+  edit state: Caller,
   event: Event<Text>,
   edit clock: VirtualClock<Text>,
   reply_after: Duration,
@@ -62,5 +62,3 @@ fn request_step(
     }
   }
 }
-
-pub fn at(timer: TimerId, kind: Kind) -> Disturbance { Disturbance { timer, kind } }

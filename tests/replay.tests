@@ -1,5 +1,6 @@
-import awkward { Disturbance, Event, Kind, Limits, Program, TimerId, VirtualClock }
-import ./programs { Diary, alarms, at, ticker }
+import awkward { Disturbance, Event, Kind, Limits, Program, VirtualClock }
+import ./helpers { at }
+import ./programs { Diary, alarms, ticker }
 
 const limits = Limits { run_for: 10s, max_lateness: 2s, max_disturbances: 3 }
 

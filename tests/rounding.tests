@@ -1,17 +1,14 @@
 // Findings in round numbers.
-import awkward { Disturbance, Event, Limits, Problem, Program, Report, TimerId, VirtualClock }
+import awkward { Disturbance, Event, Limits, Problem, Program, TimerId, VirtualClock }
 import sim
 import tasks
-import ./programs { alarms, at }
+import ./helpers { at, found, plans }
+import ./programs { alarms }
 import ./scripts { scripted }
 
 const usual = Limits { run_for: 10s }
 const calm = Limits.calm(10s)
 const only_late = Limits { ..calm, max_lateness: 50ms }
-
-fn plans<Label: Owned + Copy>(report: Report<Label>) -> List<List<Disturbance>> {
-  report.findings.map(finding => finding.plan)
-}
 
 data Call { timeout: TimerId = 0, has_timed_out: Bool = false }
 
@@ -196,7 +193,7 @@ test "a finding keeps its shrunk size if the round one only causes another probl
   program = Program { start: 0, step: tick_if_late(_, _, _, 1h, 1120ms) }
   limits = Limits { ..calm, max_lateness: 200ms, round_to: 150ms }
   report = awkward.explore(program, limits, _ => true)
-  expect report.findings.map(finding => (finding.problem, finding.plan))
+  expect found(report)
     == [(:left_running, [at(0, :late(20_001us))]), (:stalled, [at(0, :late(150ms))])]
 }
 

@@ -2,7 +2,8 @@
 import awkward {
   Disturbance, Event, Finding, Limits, Problem, Program, Timer, TimerId, VirtualClock,
 }
-import ./programs { alarms, at, ticker }
+import ./helpers { at, refuse_to_list }
+import ./programs { alarms, ticker }
 
 const limits = Limits { ..Limits.calm(3500ms), max_lateness: 50ms }
 
@@ -152,8 +153,6 @@ test "a run that fails its check and leaks has a finding for each" {
 
   expect found == [(:check_failed, "a #0", ""), (:left_running, "a #0", "b #1")]
 }
-
-fn refuse_to_list(_ticks: Int) -> List<Text> { panic("a run that's cut off has no final state") }
 
 test "a run that's cut off isn't asked for its list, and is reported as if it had none" {
   (period, problem): (Duration, Problem) = each((0s, :stalled), (1us, :runaway))

@@ -1,5 +1,6 @@
 import awkward { BadPlan, Limits, Problem, Program }
-import ./programs { alarms, at, request, ticker }
+import ./helpers { at }
+import ./programs { alarms, request, ticker }
 import ./scripts { scripted }
 
 const calm = Limits.calm(10s)
