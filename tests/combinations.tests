@@ -1,24 +1,24 @@
 import awkward { Limits }
 import ./helpers { at, plans_that_fail_check }
-import ./programs { alarms, request, ticker }
+import ./programs { alarms, got_reply, request, ticker }
 
 test "a timeout that only wins after both a suspension and a swap is found" {
   one = Limits { ..Limits.calm(10s), max_suspension: 1m, swaps_ties: true }
-  expect awkward.explore(request(200ms), one, state => not state.has_timed_out).passed()
+  expect awkward.explore(request(200ms), one, got_reply).passed()
 
   two = Limits { ..one, max_disturbances: 2 }
-  report = awkward.explore(request(200ms), two, state => not state.has_timed_out)
+  report = awkward.explore(request(200ms), two, got_reply)
   expect plans_that_fail_check(report) == [[at(0, :suspension(800ms)), at(0, :overtaken_by(1))]]
 }
 
 test "a timer isn't held back twice to get round the limit" {
   limits = Limits { ..Limits.calm(10s), max_lateness: 20ms, max_disturbances: 3 }
-  expect awkward.explore(request(970ms), limits, state => not state.has_timed_out).passed()
+  expect awkward.explore(request(970ms), limits, got_reply).passed()
 }
 
 test "a problem that one disturbance causes isn't reported again with two" {
   limits = Limits { run_for: 10s, max_suspension: 0s, max_disturbances: 2 }
-  report = awkward.explore(request(970ms), limits, state => not state.has_timed_out)
+  report = awkward.explore(request(970ms), limits, got_reply)
   expect plans_that_fail_check(report) == [[at(0, :late(30ms + 1us))]]
 }
 

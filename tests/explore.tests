@@ -1,28 +1,27 @@
 import awkward { Disturbance, Event, Limits, Problem, Program, TimerId, VirtualClock }
 import ./helpers { at, found, plans }
-import ./programs { alarms, request, ticker }
+import ./programs { Sleeper, alarms, got_reply, request, tick_if_late, ticker }
 
 const calm = Limits.calm(10s)
 
 test "a program with room to spare passes" {
-  report =
-    awkward.explore(request(900ms), Limits { run_for: 10s }, state => not state.has_timed_out)
+  report = awkward.explore(request(900ms), Limits { run_for: 10s }, got_reply)
   expect report.passed() and report.plans_tried > 30
 }
 
 test "calm limits only run it on time" {
-  report = awkward.explore(request(1s), calm, state => not state.has_timed_out)
+  report = awkward.explore(request(1s), calm, got_reply)
   expect report.passed() and report.plans_tried == 1
 }
 
 test "no disturbance is tried if none is allowed in a run" {
   limits = Limits { run_for: 10s, max_disturbances: 0 }
-  expect awkward.explore(request(1s), limits, state => not state.has_timed_out).plans_tried == 1
+  expect awkward.explore(request(1s), limits, got_reply).plans_tried == 1
 }
 
 test "a late reply loses to its timeout, and is then left running" {
   limits = Limits { ..calm, max_lateness: 50ms }
-  report = awkward.explore(request(970ms), limits, state => not state.has_timed_out)
+  report = awkward.explore(request(970ms), limits, got_reply)
   plan: List<Disturbance> = [at(0, :late(30ms + 1us))]
   expect found(report) == [(:check_failed, plan), (:left_running, plan)]
   expect report.findings[1].left_running().map(timer => timer.label) == ["reply"]
@@ -30,7 +29,7 @@ test "a late reply loses to its timeout, and is then left running" {
 
 test "lateness beyond the limit isn't reported" {
   limits = Limits { ..calm, max_lateness: 30ms }
-  expect awkward.explore(request(970ms), limits, state => not state.has_timed_out).passed()
+  expect awkward.explore(request(970ms), limits, got_reply).passed()
 }
 
 test "a program that relies on the order of a tie is caught" {
@@ -93,23 +92,9 @@ test "a loop that only a jump starts is found" {
   expect found(report) == [(:stalled, [at(0, :jump_back(1us))])]
 }
 
-// If its first timer is late, it ticks for ever.
-fn tick_if_late(
-  edit _state: Int,
-  event: Event<Text>,
-  edit clock: VirtualClock<Text>,
-  period: Duration,
-) {
-  match event {
-    :start => clock.set("first", 1s)
-    :fired("first", _) if clock.elapsed() == 1s => {}
-    :fired(_, _) => clock.set("tick", period)
-  }
-}
-
 test "a disturbed run that was cut off isn't disturbed further" {
   (period, problem): (Duration, Problem) = each((0s, :stalled), (1ms, :runaway))
-  program = Program { start: 0, step: tick_if_late(_, _, _, period) }
+  program = tick_if_late(Sleeper { wakes: [("wake", 0s)], period })
   limits = Limits {
     ..calm,
     max_lateness: 1us,

@@ -1,7 +1,7 @@
 // A lag makes every timer a little late, for the rest of the run.
 import awkward { Disturbance, Event, Limits, Problem, Program, TimerId, VirtualClock }
 import ./helpers { at, found }
-import ./programs { Diary, alarms, ticker }
+import ./programs { Diary, Sleeper, alarms, tick_if_late, ticker }
 
 const one_lag = Limits { ..Limits.calm(10s), max_lag: 20ms }
 const roomy = Limits { run_for: 10s, max_lag: 20ms, max_disturbances: 3 }
@@ -182,18 +182,13 @@ test "a problem that takes both a lag and lateness is found, in either order" {
   expect lag_first > 0 and lag_last > 0 and lag_first + lag_last == pairs.size
 }
 
-fn spin_if_late(edit _state: Int, event: Event<Text>, edit clock: VirtualClock<Text>) {
-  if event is :start { clock.set("wake", 100ms) }
-  if clock.elapsed() > 115ms { clock.set("spin", 0s) }
-}
-
 test "a loop that a lag starts is stalled" {
-  program = Program { start: 0, step: spin_if_late }
+  program = tick_if_late(Sleeper { wakes: [("wake", 15ms)], period: 0s })
   report = awkward.explore(program, one_lag, _ => true)
   expect found(report) == [(:stalled, [at(0, :lag(15_001us))])]
 
   run = awkward.replay(program, one_lag, report.findings[0].plan)
-  expect run.ending == :stalled and run.ledger.elapsed == 115_001us
+  expect run.ending == :stalled and run.ledger.elapsed == 1s + 15_001us
 }
 
 fn one_poll(_state: Chain) -> List<Text> { ["poll"] }

@@ -1,7 +1,7 @@
 // Runs that are cut off for setting too many timers.
 import awkward { Event, Limits, Program, VirtualClock }
 import ./helpers { at, plans, refuse_to_list }
-import ./programs { ticker }
+import ./programs { Sleeper, tick_if_late, ticker }
 
 const limits = Limits { run_for: 10s, max_timers: 10 }
 
@@ -71,21 +71,13 @@ test "a run that would also stall is a runaway" {
   expect run.timeline().contains("end: out_of_timers")
 }
 
-// Once it's over 20 ms late, it ticks for ever. From 40 ms, each tick sets a second one.
-fn tick_if_late(edit lateness: Duration, event: Event<Text>, edit clock: VirtualClock<Text>) {
-  if event is :start { clock.set("wake", 1s) }
-  if event is :fired("wake", _) { lateness = clock.elapsed() - 1s }
-  if lateness > 20ms { clock.set("tick", 1ms) }
-  if lateness >= 40ms { clock.set("tick", 1ms) }
-}
-
 test "a runaway's sentence names the limit of the run with its reported size" {
   (round_to, size, words): (Duration, Duration, Text) =
     each((0s, 20_001us, "max_firings: tick (#8,"), (40ms, 40ms, "max_timers: tick (#5,"))
 
   only_late = Limits { ..Limits.calm(10s), max_lateness: 50ms, round_to }
   tight = Limits { ..only_late, max_firings: 8, max_timers: 10 }
-  report = awkward.explore(Program { start: 0s, step: tick_if_late }, tight, _ => true)
+  report = awkward.explore(tick_if_late(Sleeper { doubles_from: 40ms }), tight, _ => true)
   expect plans(report) == [[at(0, :late(size))]]
   expect report.findings[0].describe().contains(words)
 }

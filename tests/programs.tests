@@ -38,27 +38,74 @@ fn ticker_step(
 
 pub data Caller { timeout: TimerId = 0, has_timed_out: Bool = false }
 
-// Timer 0 is a reply that comes after this delay, and timer 1 is its timeout of a second.
-pub fn request(reply_after: Duration) -> Program<Caller, Text> {
-  Program { start: Caller {}, step: request_step(_, _, _, reply_after) }
+// Timer 0 is a reply that comes after this delay, and timer 1 is its timeout of a second, unless
+// that's set first. If it finishes on a timeout, it forgets to cancel the reply.
+pub fn request(
+  reply_after: Duration,
+  finishes_on_timeout: Bool = true,
+  sets_timeout_first: Bool = false,
+) -> Program<Caller, Text> {
+  var timers: List<(Text, Duration)> = [("reply", reply_after), ("timeout", 1s)]
+  if sets_timeout_first { timers.reverse() }
+  Program { start: Caller {}, step: request_step(_, _, _, timers, finishes_on_timeout) }
 }
 
 fn request_step(
-  edit state: Caller,
+  edit caller: Caller,
   event: Event<Text>,
   edit clock: VirtualClock<Text>,
-  reply_after: Duration,
+  timers: [(Text, Duration)],
+  finishes_on_timeout: Bool,
 ) {
   match event {
-    :start => {
-      clock.set("reply", reply_after)
-      state.timeout = clock.set("timeout", 1s)
+    :start => for (label, delay) in timers {
+      id = clock.set(label, delay)
+      if label == "timeout" { caller.timeout = id }
     }
-    :fired("reply", _) => clock.cancel(state.timeout)
+    :fired("reply", _) => clock.cancel(caller.timeout)
     :fired(_, _) => {
-      // It forgets to cancel the reply.
-      state.has_timed_out = true
-      clock.finish()
+      caller.has_timed_out = true
+      if finishes_on_timeout { clock.finish() }
     }
   }
+}
+
+pub fn got_reply(caller: Caller) -> Bool { not caller.has_timed_out }
+
+// A program that wakes once a second, and ticks for ever if it wakes too late.
+pub data Sleeper {
+  // Each timer's label, and how late it may be.
+  wakes: List<(Text, Duration)> = [("wake", 20ms)],
+  period: Duration = 1ms,
+  // If it wakes at least this late, each tick sets two more.
+  doubles_from: Duration? = none,
+  // If it wakes at least this late, its ticks have no delay.
+  stalls_from: Duration? = none,
+}
+
+// Its state is how late it last woke.
+pub fn tick_if_late(sleeper: Sleeper) -> Program<Duration, Text> {
+  Program { start: 0s, step: sleeper_step(_, _, _, sleeper) }
+}
+
+fn sleeper_step(
+  edit lateness: Duration,
+  event: Event<Text>,
+  edit clock: VirtualClock<Text>,
+  sleeper: Sleeper,
+) {
+  :fired(label, id) = event else {
+    for i, (wake, _) in sleeper.wakes { clock.set(wake, 1s * (i + 1)) }
+    return
+  }
+
+  if label != "tick" {
+    lateness = clock.elapsed() - 1s * (id + 1)
+    if lateness <= sleeper.wakes[id].1 { return }
+  }
+
+  stalls = sleeper.stalls_from is some(from) and lateness >= from
+  period = if stalls { 0s } else { sleeper.period }
+  clock.set("tick", period)
+  if sleeper.doubles_from is some(from) and lateness >= from { clock.set("tick", period) }
 }

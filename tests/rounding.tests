@@ -1,41 +1,14 @@
 // Findings in round numbers.
-import awkward { Disturbance, Event, Limits, Problem, Program, TimerId, VirtualClock }
+import awkward { Disturbance, Limits, Problem }
 import sim
 import tasks
 import ./helpers { at, found, plans }
-import ./programs { alarms }
+import ./programs { Sleeper, alarms, got_reply, request, tick_if_late }
 import ./scripts { scripted }
 
 const usual = Limits { run_for: 10s }
 const calm = Limits.calm(10s)
 const only_late = Limits { ..calm, max_lateness: 50ms }
-
-data Call { timeout: TimerId = 0, has_timed_out: Bool = false }
-
-// It sets these timers in order, and the reply cancels the timeout.
-fn call(
-  timers: List<(Text, Duration)> = [("reply", 970ms), ("timeout", 1s)],
-) -> Program<Call, Text> {
-  Program { start: Call {}, step: call_step(_, _, _, timers) }
-}
-
-fn call_step(
-  edit state: Call,
-  event: Event<Text>,
-  edit clock: VirtualClock<Text>,
-  timers: [(Text, Duration)],
-) {
-  match event {
-    :start => for (label, delay) in timers {
-      id = clock.set(label, delay)
-      if label == "timeout" { state.timeout = id }
-    }
-    :fired("reply", _) => clock.cancel(state.timeout)
-    :fired(_, _) => state.has_timed_out = true
-  }
-}
-
-fn is_in_time(state: Call) -> Bool { not state.has_timed_out }
 
 test "a finding's plan, its sentence and the line that replays it have the same round size" {
   (round_to, size, words): (Duration, Duration, Text) = each(
@@ -46,7 +19,8 @@ test "a finding's plan, its sentence and the line that replays it have the same 
     (0s, 30_001us, "30.001ms"),
   )
 
-  report = awkward.explore(call(), Limits { ..usual, round_to }, is_in_time)
+  program = request(970ms, finishes_on_timeout: false)
+  report = awkward.explore(program, Limits { ..usual, round_to }, got_reply)
   expect plans(report) == [[at(0, :late(size))]]
   expect report.summary().lines() == [
     "1 finding from 44 plans:",
@@ -56,8 +30,8 @@ test "a finding's plan, its sentence and the line that replays it have the same 
 }
 
 test "a size that's already a multiple stays" {
-  program = call([("timeout", 1s), ("reply", 970ms)])
-  report = awkward.explore(program, Limits { ..usual, round_to: each(1ms, 10ms) }, is_in_time)
+  program = request(970ms, finishes_on_timeout: false, sets_timeout_first: true)
+  report = awkward.explore(program, Limits { ..usual, round_to: each(1ms, 10ms) }, got_reply)
   expect plans(report) == [[at(1, :late(30ms))]]
 }
 
@@ -79,7 +53,7 @@ test "a swap has no size to round" {
     round_to: 100ms,
   }
 
-  report = awkward.explore(call([("reply", 250ms), ("timeout", 1s)]), limits, is_in_time)
+  report = awkward.explore(request(250ms, finishes_on_timeout: false), limits, got_reply)
   expect plans(report) == [[at(0, :suspension(800ms)), at(0, :overtaken_by(1))]]
 }
 
@@ -120,28 +94,14 @@ test "a summary picks by the sizes that are reported, and a tie goes to the firs
 }
 
 test "a replay and its timeline aren't rounded" {
-  run = awkward.replay(call(), Limits { ..usual, round_to: 10ms }, [at(0, :late(30_001us))])
+  program = request(970ms, finishes_on_timeout: false)
+  run = awkward.replay(program, Limits { ..usual, round_to: 10ms }, [at(0, :late(30_001us))])
   expect run.ledger.timers[0].status == :fired(1_000_001us)
   expect run.timeline().lines()[2..5] == [
     "     970ms  ! reply (#0, deadline 970ms) is 30.001ms late",
     "        1s  fire timeout (#1, deadline 1s)",
     " 1.000001s  fire reply (#0, deadline 970ms)",
   ]
-}
-
-// Once it's over 20 ms late, it ticks for ever with this period. From `until` on, it stalls.
-fn tick_if_late(
-  edit _state: Int,
-  event: Event<Text>,
-  edit clock: VirtualClock<Text>,
-  period: Duration,
-  until: Duration,
-) {
-  match event {
-    :start => clock.set("wake", 1s)
-    :fired("wake", _) if clock.elapsed() <= 1020ms => {}
-    :fired(_, _) => clock.set("tick", if clock.elapsed() < until { period } else { 0s })
-  }
 }
 
 test "every kind of problem is rounded, and has the timers of the run with its round size" {
@@ -151,7 +111,7 @@ test "every kind of problem is rounded, and has the timers of the run with its r
     (1us, :runaway, 1_030_009us),
   )
 
-  program = Program { start: 0, step: tick_if_late(_, _, _, period, 1m) }
+  program = tick_if_late(Sleeper { period })
   limits = Limits { ..only_late, max_immediate_firings: 5, max_firings: 9, round_to: 10ms }
   report = awkward.explore(program, limits, _ => true)
   expect plans(report) == [[at(0, :late(30ms))]] and report.has(problem)
@@ -167,7 +127,8 @@ test "a size is rounded as far as its limit, but never past it" {
     (50ms, longest, 30_001us),
   )
 
-  report = awkward.explore(call(), Limits { ..usual, max_lateness, round_to }, is_in_time)
+  program = request(970ms, finishes_on_timeout: false)
+  report = awkward.explore(program, Limits { ..usual, max_lateness, round_to }, got_reply)
   expect plans(report) == [[at(0, :late(size))]]
 }
 
@@ -190,7 +151,7 @@ test "a finding keeps its shrunk size if the round one passes, and others are st
 }
 
 test "a finding keeps its shrunk size if the round one only causes another problem" {
-  program = Program { start: 0, step: tick_if_late(_, _, _, 1h, 1120ms) }
+  program = tick_if_late(Sleeper { period: 1h, stalls_from: 120ms })
   limits = Limits { ..calm, max_lateness: 200ms, round_to: 150ms }
   report = awkward.explore(program, limits, _ => true)
   expect found(report)

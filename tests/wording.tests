@@ -1,6 +1,6 @@
 import awkward { BadPlan, Limits, Problem, Program }
 import ./helpers { at }
-import ./programs { alarms, request, ticker }
+import ./programs { alarms, got_reply, request, ticker }
 import ./scripts { scripted }
 
 const calm = Limits.calm(10s)
@@ -35,7 +35,7 @@ test "any one problem that shows on time fails the report, and is in its summary
 
 test "a finding with two disturbances gives them in order" {
   limits = Limits { ..calm, max_suspension: 1s, swaps_ties: true, max_disturbances: 2 }
-  report = awkward.explore(request(200ms), limits, state => not state.has_timed_out)
+  report = awkward.explore(request(200ms), limits, got_reply)
   expect report.findings[0].describe()
     == "If the program is suspended for 800ms just before reply (#0, deadline 200ms), and then "
       + "timeout (#1, deadline 1s) wins a tie with reply (#0, deadline 200ms), the check fails."
@@ -80,16 +80,12 @@ test "a timeline shows every timer's fate" {
 
 test "a summary keeps problems and kinds apart" {
   limits = Limits { ..calm, max_lateness: 50ms }
-  expect awkward
-      .explore(request(970ms), limits, state => not state.has_timed_out)
-      .summary()
-      .lines()[1..]
-    == [
-      "- If reply (#0, deadline 970ms) is 30.001ms late, the check fails.",
-      `  To replay it: [Disturbance { timer: 0, kind: :late(30.001ms) }]`,
-      "- If reply (#0, deadline 970ms) is 30.001ms late, timers are left running: reply (#0, deadline 970ms).",
-      `  To replay it: [Disturbance { timer: 0, kind: :late(30.001ms) }]`,
-    ]
+  expect awkward.explore(request(970ms), limits, got_reply).summary().lines()[1..] == [
+    "- If reply (#0, deadline 970ms) is 30.001ms late, the check fails.",
+    `  To replay it: [Disturbance { timer: 0, kind: :late(30.001ms) }]`,
+    "- If reply (#0, deadline 970ms) is 30.001ms late, timers are left running: reply (#0, deadline 970ms).",
+    `  To replay it: [Disturbance { timer: 0, kind: :late(30.001ms) }]`,
+  ]
 
   program = scripted([[:set(1)]], unit: 1s)
   usual = awkward.run(program, calm).state
