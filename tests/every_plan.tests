@@ -1,53 +1,10 @@
 // Compares the search with one that replays every plan there is. No limit here is over two
 // microseconds, so the real search has no size to skip, and the two have to agree exactly.
 // Rounding is compared with a plain version too, on larger sizes.
-import awkward { Disturbance, Kind, Limits, Problem, Program, Run, Timer }
+import awkward { Disturbance, Kind, Limits, Problem, Program }
 import ./helpers { Plan, found }
-import ./scripts { Request, Script, Seen, Small, scripted }
-
-// A verdict that any change in the order of firings, or in either clock, might flip.
-fn is_lucky(seen: Seen, odds: Int) -> Bool {
-  var mixed = 1
-  for (id, elapsed, now) in seen.readings {
-    mixed = (mixed * 31 + id * 17 + elapsed.micros() * 5 + now.micros()).floor_mod(1009)
-  }
-
-  mixed % odds != 0
-}
-
-// With so few labels, timers often share one.
-const label_count = 2
-
-// A list that changes with the last timer to fire.
-fn expected_labels(seen: Seen, list: [Small]) -> List<Int> {
-  shift = if seen.readings.last() is some((id, _, _)) { id } else { 0 }
-  list.map(entry => (entry + shift) % label_count)
-}
-
-fn left_running(run: Run<Seen, Int>, runs_forever: Bool, list: List<Small>?) -> List<Timer<Int>> {
-  var left = run.ledger.timers.filter(timer => timer.status == :pending)
-  if not runs_forever or run.ending == :finished { return left }
-  for label in expected_labels(run.state, list else return []) {
-    if left.find_where(timer => timer.label == label) is some(first) { left.remove(first) }
-  }
-
-  left
-}
-
-fn problems_of(
-  run: Run<Seen, Int>,
-  runs_forever: Bool,
-  list: List<Small>?,
-  odds: Int,
-) -> List<Problem> {
-  if run.ending == :stalled { return [:stalled] }
-  if run.ending is :out_of_firings | :out_of_timers { return [:runaway] }
-
-  var problems = List<Problem>()
-  if not is_lucky(run.state, odds) { problems.push(:check_failed) }
-  if not left_running(run, runs_forever, list).is_empty() { problems.push(:left_running) }
-  problems
-}
+import ./scripts { Request, Seen, Small, script_of }
+import ./verdicts { is_lucky, left_running, problems_of, with_list }
 
 // Whether or not they can happen, or the limits allow them.
 fn every_disturbance(timer_count: Size) -> List<Disturbance> {
@@ -108,7 +65,7 @@ type Largest = Int where 0 <= it <= 2
 
 test "the search finds just what trying every plan finds" (
   first: [Small; 3],
-  rest: [Request; 3],
+  rest: [[Request; 1]; 3],
   largest: [Largest; 5],
   swaps_ties: Bool,
   runs_forever: Bool,
@@ -117,9 +74,7 @@ test "the search finds just what trying every plan finds" (
   spare_firings: Small,
 ) {
   set_time_limit(120s)
-  script: Script = [first.map(delay => Request.set(delay))] + rest.map(one => [one].list())
-  plain = Program { ..scripted(script, 1us, label_count), runs_forever }
-  program = if list is some(entries) { plain.expecting(expected_labels(_, entries)) } else { plain }
+  program = with_list(script_of(first, rest), 1us, runs_forever, list)
   limits = Limits {
     run_for: each(2us, 5us),  // The shorter run ends with more timers pending.
     max_lateness: 1us * largest[0],
@@ -179,7 +134,7 @@ fn in_round_numbers(plan: Plan, unit: Duration) -> Plan {
 
 test "rounding changes nothing but sizes, and does so whenever the round plan has the problem" (
   first: [Small; 3],
-  rest: [Request; 3],
+  rest: [[Request; 1]; 3],
   largest: [Small; 5],
   runs_forever: Bool,
   list: List<Small>?,
@@ -187,9 +142,7 @@ test "rounding changes nothing but sizes, and does so whenever the round plan ha
   spare_firings: Small,
 ) {
   set_time_limit(120s)
-  script: Script = [first.map(delay => Request.set(delay))] + rest.map(one => [one].list())
-  plain = Program { ..scripted(script, 3us, label_count), runs_forever }
-  program = if list is some(entries) { plain.expecting(expected_labels(_, entries)) } else { plain }
+  program = with_list(script_of(first, rest), 3us, runs_forever, list)
   limits = Limits {
     run_for: 12us,
     max_lateness: 3us * largest[0],

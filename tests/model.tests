@@ -1,6 +1,6 @@
 // Compares the clock with a slow, plain one, on generated programs and disturbances.
 import awkward { Disturbance, Ending, Kind, Limits, Problem, Run, Status }
-import ./scripts { Request, Script, Seen, Small, scripted }
+import ./scripts { Request, Script, Seen, Small, opening, script_of, scripted }
 
 const limits = Limits { run_for: 6s, max_lateness: 5s, max_lag: 5s, max_disturbances: 1000 }
 
@@ -125,8 +125,7 @@ fn Model.disturb(edit self, id: Size, kind: Kind) -> Size? {
   none
 }
 
-fn expect_same_run(take model: Model, first: [Small], rest: Script, whims: [Whim]) {
-  script: Script = [first.map(seconds => Request.set(seconds))] + rest
+fn expect_same_run(take model: Model, script: Script, whims: [Whim]) {
   ending = model.run(script, whims)
 
   program = scripted(script, unit: 1s)
@@ -138,7 +137,7 @@ fn expect_same_run(take model: Model, first: [Small], rest: Script, whims: [Whim
 }
 
 test "the clock agrees with a plain one" (first: [Small; 4], rest: Script, whims: List<Whim>) {
-  expect_same_run(Model {}, first, rest, whims)
+  expect_same_run(Model {}, opening(first) + rest, whims)
 }
 
 test "the clock cuts a run off just where a plain one does" (
@@ -149,7 +148,7 @@ test "the clock cuts a run off just where a plain one does" (
   timers: Small,
 ) {
   model = Model { max_firings: 2 * firings, max_timers: 2 * timers }
-  expect_same_run(model, first, rest.map(requests => requests.list()), whims)
+  expect_same_run(model, script_of(first, rest), whims)
 }
 
 // It looks at the order of firings and at both clocks, so any kind of disturbance can break it.
@@ -183,14 +182,13 @@ fn smaller(kind: Kind) -> Kind? {
 
 test "each finding replays, and doesn't if its last disturbance is a microsecond smaller" (
   first: [Small; 2],
-  rest: [Request; 3],
+  rest: [[Request; 1]; 3],
   room: Small,
   is_paired: Bool,
   may_lag: Bool,
 ) {
   set_time_limit(120s)
-  script: Script = [first.map(seconds => Request.set(seconds))] + rest.map(one => [one].list())
-  program = scripted(script, unit: 1s)
+  program = scripted(script_of(first, rest), unit: 1s)
   allowed = Limits {
     run_for: 6s,
     max_lateness: 1500ms,

@@ -8,6 +8,14 @@ pub type Request = set(Small) | set_in_past | cancel(Small) | finish
 // The first list is for the start, and each of the others is for one firing.
 pub type Script = List<List<Request>>
 
+// The start sets a timer for each of these delays.
+pub fn opening(delays: [Small]) -> Script { [delays.map(delay => Request.set(delay))] }
+
+// After the opening, each firing makes the same number of requests.
+pub fn script_of<n>(first: [Small], rest: [[Request; n]]) -> Script {
+  opening(first) + rest.map(requests => requests.list())
+}
+
 // What the program has seen. A reading is a timer's id, the elapsed time and the calendar.
 pub data Seen { timers_set: Size = 0, readings: List<(Int, Duration, Moment)> = [] }
 

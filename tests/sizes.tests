@@ -1,7 +1,7 @@
 // Compares the disturbances that the search picks with README.md's words, on generated runs.
 import awkward { Disturbance, Kind, Ledger, Limits, TimerId }
 import /core/choices { choices }
-import ./scripts { Request, Script, Seen, Small, scripted }
+import ./scripts { Request, Seen, Small, script_of, scripted }
 
 const limits = Limits {
   run_for: 200us,
@@ -76,8 +76,7 @@ test "each firing is tried with just the sizes that are promised" (
   picks: [u16; 3],
 ) {
   set_time_limit(120s)
-  script: Script = [first.map(delay => :set(delay))] + rest.map(requests => requests.list())
-  program = scripted(script, unit: 7us)
+  program = scripted(script_of(first, rest), unit: 7us)
   var plan = List<Disturbance>()
   for pick in picks {
     run = awkward.replay(program, limits, plan) catch _ { return }
@@ -100,8 +99,7 @@ test "a late timer is tried in every place among the others that it can reach" (
   timer: Small,
 ) {
   set_time_limit(120s)
-  script: Script = [first.map(delay => :set(delay))] + rest.map(requests => requests.list())
-  program = scripted(script, unit: 7us)
+  program = scripted(script_of(first, rest), unit: 7us)
   only_late = Limits { ..Limits.calm(200us), max_lateness: 60us }
   var places = Set<List<Int>?>()
   for micros in 1..=60 {
