@@ -1,57 +1,17 @@
 #!/bin/sh
 # Runs the costliest searches at their full size in a built program, and checks each one's answer
 # and its peak memory. The program is only written out here, since `stet prove` would otherwise
-# prove the whole package again for each of its types.
+# prove the whole package again for each of its types. A program can't import a .tests file, so it
+# gets a copy of the one that it shares with the tests.
 mkdir -p tmp
 program=tmp/full_size
-trap 'rm -f $program $program.stet' EXIT
+trap 'rm -f $program $program.stet tmp/costly.stet' EXIT
 
+cp tests/costly.tests tmp/costly.stet
 cat > $program.stet <<'END'
 import awkward { Event, Limits, Program, Report, VirtualClock }
 import unix
-
-fn wait(edit target: Moment, event: Event<Text>, edit clock: VirtualClock<Text>) {
-  if event is :start { target = clock.now() + 100ms }
-  if clock.now() < target { clock.set("poll", 1ms) }
-}
-
-// A broadcast that forgets to drop repeats.
-fn storm(edit _state: Int, event: Event<Int>, edit clock: VirtualClock<Int>, nodes: Int) {
-  sender = if event is :fired(node, _) { node } else { 0 }
-  for node in 0..nodes {
-    if node != sender { clock.set(node, 10ms) }
-  }
-}
-
-type Slip = fails_check | leaks_one | finishes | lists_none | stalls | runs_away
-
-data Crowd { size: Size, slip: Slip, fired: List<Int> = [], has_slipped: Bool = false }
-
-// Its timers all tie, and each is set again when it fires. It slips when one is first out of order.
-fn crowd_step(edit crowd: Crowd, event: Event<Int>, edit clock: VirtualClock<Int>) {
-  match event {
-    :start => for label in 0..crowd.size { clock.set(label, 1s) }
-    :fired(-1, _) => clock.set(-1, if crowd.slip == :stalls { 0s } else { 1us })
-    :fired(label, _) => {
-      is_first_slip = label != crowd.fired.size and not crowd.has_slipped
-      crowd.fired.push(label)
-      clock.set(label, 1h)
-      if not is_first_slip { return }
-      crowd.has_slipped = true
-      match crowd.slip {
-        :fails_check | :lists_none => {}
-        :leaks_one => clock.set(-1, 1h)
-        :finishes => clock.finish()
-        :stalls | :runs_away => clock.set(-1, 0s)
-      }
-    }
-  }
-}
-
-fn crowd_labels(crowd: Crowd) -> List<Int> {
-  if crowd.has_slipped and crowd.slip == :lists_none { return [] }
-  List.filled_by(crowd.size, label => label)
-}
+import ./costly { Slip, calendar_wait, check_crowd, storm, tied_crowd }
 
 // Six timers fire in turn, and any that's over 20 ms late starts a storm.
 fn late_storm(edit _state: Int, event: Event<Text>, edit clock: VirtualClock<Text>) {
@@ -73,13 +33,9 @@ fn show<Label: Owned + Copy + Shown>(report: Report<Label>) {
 fn main() -> u8 {
   [most, name] = Env.args() else panic("it takes a limit in MB, and a case")
   match "{name}".split(' ').list() {
-    ["wait"] => {
-      program = Program { start: Moment.epoch(), step: wait }
-      show(awkward.explore(program, Limits { run_for: 1h }, _ => true))
-    }
+    ["wait"] => show(awkward.explore(calendar_wait(), Limits { run_for: 1h }, _ => true))
     ["storm", nodes] => {
-      program = Program { start: 0, step: storm(_, _, _, number(nodes)) }
-      show(awkward.explore(program, Limits { run_for: 10s }, _ => true))
+      show(awkward.explore(storm(number(nodes)), Limits { run_for: 10s }, _ => true))
     }
     ["late", "storm"] => {
       limits = Limits { ..Limits.calm(10s), max_lateness: 50ms }
@@ -87,7 +43,6 @@ fn main() -> u8 {
     }
     ["crowd", "that", word] => {
       slip = Slip.from_name(word) else panic("there's no such slip")
-      program = Program { start: Crowd { size: 400, slip }, step: crowd_step, runs_forever: true }
       limits = Limits {
         ..Limits.calm(10s),
         swaps_ties: true,
@@ -95,10 +50,7 @@ fn main() -> u8 {
         max_firings: 500,
       }
 
-      report = awkward.explore(program.expecting(crowd_labels), limits, crowd => {
-        slip != :fails_check or crowd.fired.is_sorted()
-      })
-
+      report = awkward.explore(tied_crowd(400, slip), limits, check_crowd)
       show(report)
       if report.findings.all(one => one.left_running().map(timer => timer.label) == [-1]) {
         Console.print("Each leaves just -1 running.")

@@ -1,18 +1,13 @@
 // What a search costs. Time varies with the machine, so these count plans and allocated bytes.
 import awkward { Disturbance, Event, Finding, Limits, Problem, Program, VirtualClock }
 import sim
+import ./costly { Slip, calendar_wait, check_crowd, tied_crowd }
 import ./helpers { at }
 import ./programs { ticker }
 import ./scripts { Small }
 
-// It polls until the calendar says that 100 ms have passed.
-fn wait(edit target: Moment, event: Event<Text>, edit clock: VirtualClock<Text>) {
-  if event is :start { target = clock.now() + 100ms }
-  if clock.now() < target { clock.set("poll", 1ms) }
-}
-
 test "a wait that runs away at each of its polls costs a few long runs for each" {
-  program = Program { start: Moment.epoch(), step: wait }
+  program = calendar_wait()
   limits = Limits { ..Limits.calm(1h), max_jump_back: 1s, max_firings: 1000 }
   long_run = sim.bytes_allocated(() => _ = awkward.replay(program, limits, [at(0, :jump_back(1s))]))
   search = sim.bytes_allocated(() => {
@@ -113,41 +108,8 @@ test "a runaway that isn't shrunk is still rounded" {
   expect runaway_plans([20ms, 2ms], round_to: 7ms) == [[at(0, :late(21ms))], [at(1, :late(14ms))]]
 }
 
-// What a crowd does when a timer first fires out of order.
-type Slip = fails_check | leaks_one | finishes | lists_none | stalls | runs_away | floods
-
-data Crowd { size: Size, slip: Slip, firings: Size = 0, has_slipped: Bool = false }
-
-// Its timers all tie, and each is set again when it fires.
-fn crowd_step(edit crowd: Crowd, event: Event<Int>, edit clock: VirtualClock<Int>) {
-  match event {
-    :start => for label in 0..crowd.size { clock.set(label, 1s) }
-    :fired(-1, _) => clock.set(-1, if crowd.slip == :stalls { 0s } else { 1us })
-    :fired(label, _) => {
-      clock.set(label, 1h)
-      is_first_slip = label != crowd.firings and not crowd.has_slipped
-      crowd.firings += 1
-      if not is_first_slip { return }
-      crowd.has_slipped = true
-      match crowd.slip {
-        :fails_check | :lists_none => {}
-        :leaks_one => clock.set(-1, 1h)
-        :finishes => clock.finish()
-        :stalls | :runs_away => clock.set(-1, 0s)
-        :floods => for _ in 0..200 { clock.set(-1, 1us) }
-      }
-    }
-  }
-}
-
-fn crowd_labels(crowd: Crowd) -> List<Int> {
-  if crowd.has_slipped and crowd.slip == :lists_none { return [] }
-  List.filled_by(crowd.size, label => label)
-}
-
 // The bytes that it takes to hold a crowd's findings and to sum them up, for each finding.
 fn bytes_per_finding(size: Size, slip: Slip) -> Int {
-  program = Program { start: Crowd { size, slip }, step: crowd_step, runs_forever: true }
   limits = Limits {
     ..Limits.calm(10s),
     swaps_ties: true,
@@ -156,10 +118,7 @@ fn bytes_per_finding(size: Size, slip: Slip) -> Int {
     max_timers: 200,
   }
 
-  report = awkward.explore(program.expecting(crowd_labels), limits, crowd => {
-    not crowd.has_slipped or slip != :fails_check
-  })
-
+  report = awkward.explore(tied_crowd(size, slip), limits, check_crowd)
   expect report.findings.size == size * (size - 1) / 2
   var copies = List<List<Finding<Int>>>()
   bytes = sim.bytes_allocated(() => {

@@ -1,29 +1,21 @@
 // Runs that are cut off for setting too many timers.
 import awkward { Event, Limits, Program, VirtualClock }
+import ./costly { storm }
 import ./helpers { at, plans, refuse_to_list }
 import ./programs { Sleeper, tick_if_late, ticker }
 
 const limits = Limits { run_for: 10s, max_timers: 10 }
 
-// Each of three nodes passes every message on to the other two. It counts its firings.
-fn broadcast(edit firings: Int, event: Event<Int>, edit clock: VirtualClock<Int>) {
-  if event is :fired(_, _) { firings += 1 }
-  sender = if event is :fired(node, _) { node } else { 0 }
-  for node in 0..3 {
-    if node != sender { clock.set(node, 10ms) }
-  }
-}
-
 test "a storm is a runaway, which isn't checked, asked for its list or disturbed" {
   (max_firings, words): (Size, Text) =
     each((6, "timers keep being set past max_timers"), (5, "timers keep firing past max_firings"))
 
-  storm = Program { start: 0, step: broadcast, runs_forever: true }.expecting(refuse_to_list)
-  run = awkward.run(storm, Limits { ..limits, max_firings })
+  service = Program { ..storm(3), runs_forever: true }.expecting(refuse_to_list)
+  run = awkward.run(service, Limits { ..limits, max_firings })
   expect run.ending == if max_firings == 5 { :out_of_firings } else { :out_of_timers }
-  expect run.state == 5 and run.ledger.timers.size == 12 and storm.left_running(run) == []
+  expect run.state == 5 and run.ledger.timers.size == 12 and service.left_running(run) == []
 
-  report = awkward.explore(storm, Limits { ..limits, max_firings }, _ => false)
+  report = awkward.explore(service, Limits { ..limits, max_firings }, _ => false)
   expect report.has(:runaway) and report.findings[0].left_running() == []
   expect report.summary().lines() == [
     "1 finding from 1 plan:",
