@@ -1,7 +1,6 @@
 import awkward { Event, Limits, Program, TimerId, VirtualClock }
 import sim
 import tasks
-import ./helpers { at }
 import ./programs { alarms, ticker }
 
 const a_minute = Limits { run_for: 1m }
@@ -100,54 +99,6 @@ test "canceling a timer that was never set is the program's bug" {
   sim.allow_panics(1)
   program = Program { start: 0, step: cancel_a_stranger }
   expect tasks.isolated(() => awkward.run(program, a_minute).state) fails tasks.StopReport { .. }
-}
-
-test "a run can last for millennia, but not past the calendar's end" {
-  year = 24h * 365
-  run = awkward.run(ticker(year * 1000), Limits { run_for: year * 17_000 })
-  expect run.state == 17 and run.ledger.elapsed == year * 17_000
-
-  sim.allow_panics(1)
-  expect tasks.isolated(() => Limits.calm(year * 18_000)) fails tasks.StopReport { .. }
-}
-
-test "every disturbance counts toward the calendar's end" {
-  year = 24h * 365
-  once = Limits { ..Limits.calm(1s), max_jump_back: year * 10_000 }
-  sim.allow_panics(1)
-  expect tasks.isolated(() => Limits { ..once, max_disturbances: 2 }) fails tasks.StopReport { .. }
-}
-
-test "a lag counts toward the calendar's end once, if a run may have it" {
-  year = 24h * 365
-  limits = Limits { ..Limits.calm(1s), max_lag: year * 10_000, max_disturbances: 5 }
-  expect awkward.replay(ticker(1s), limits, [at(0, :lag(limits.max_lag))]).state == 1
-  expect Limits { ..limits, max_lag: year * 18_000, max_disturbances: 0 }.allows([])
-
-  sim.allow_panics(1)
-  expect tasks.isolated(() => Limits { ..limits, max_lag: year * 18_000 }) fails tasks.StopReport {
-    ..,
-  }
-}
-
-test "the default limits are those that README.md gives" {
-  expect Limits { run_for: 1s } == Limits {
-    run_for: 1s,
-    max_lateness: 50ms,
-    swaps_ties: true,
-    max_suspension: 1m,
-    max_jump_forward: 1h,
-    max_jump_back: 1h,
-    max_lag: 0s,
-    max_disturbances: 1,
-    max_immediate_firings: 10_000,
-    max_firings: 1_000_000,
-    max_timers: 3_000_000,
-    round_to: 0s,
-  }
-
-  expect Limits.calm(1s).max_timers == 3_000_000
-  expect "{a_minute.starts_at}" == "2000-01-01T00:00:00.000Z"
 }
 
 test "a run reaches the default limit of a million firings" {

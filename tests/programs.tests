@@ -1,5 +1,5 @@
 // Small programs that several test files run.
-import awkward { Event, Program, TimerId, VirtualClock }
+import awkward { Disturbance, Event, Limits, Program, TimerId, VirtualClock }
 
 // What a program saw: each timer's label, with the elapsed time when it fired.
 pub type Diary = List<(Text, Duration)>
@@ -19,6 +19,12 @@ fn alarms_step(
     :start => for (label, delay) in timers { clock.set(label, delay) }
     :fired(label, _) => diary.push((label, clock.elapsed()))
   }
+}
+
+// Replays four alarms, of which timers 1 and 2 are tied.
+pub fn replay_alarms(plan: [Disturbance]) -> Diary {
+  limits = Limits { run_for: 10s, max_lateness: 2s, max_disturbances: 3 }
+  awkward.replay(alarms([("a", 1s), ("b", 2s), ("c", 2s), ("d", 5s)]), limits, plan).state
 }
 
 // Counts ticks for ever, and sets each one when the one before has fired.

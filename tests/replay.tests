@@ -1,52 +1,50 @@
-import awkward { Disturbance, Event, Kind, Limits, Program, VirtualClock }
+import awkward { Disturbance, Event, Limits, Program, VirtualClock }
 import ./helpers { at }
-import ./programs { Diary, alarms, ticker }
+import ./programs { replay_alarms, ticker }
 
 const limits = Limits { run_for: 10s, max_lateness: 2s, max_disturbances: 3 }
 
-// Timers 1 and 2 are tied.
-fn diary(plan: [Disturbance]) -> Diary {
-  awkward.replay(alarms([("a", 1s), ("b", 2s), ("c", 2s), ("d", 5s)]), limits, plan).state
-}
-
 test "other timers pass one that's late" {
-  expect diary([at(0, :late(1500ms))]) == [("b", 2s), ("c", 2s), ("a", 2500ms), ("d", 5s)]
+  expect replay_alarms([at(0, :late(1500ms))]) == [("b", 2s), ("c", 2s), ("a", 2500ms), ("d", 5s)]
 }
 
 test "a late timer that lands on another's deadline keeps the order in which they were set" {
-  expect diary([at(0, :late(1s))]) == [("a", 2s), ("b", 2s), ("c", 2s), ("d", 5s)]
+  expect replay_alarms([at(0, :late(1s))]) == [("a", 2s), ("b", 2s), ("c", 2s), ("d", 5s)]
 }
 
 test "a tie can be swapped" {
-  expect diary([at(1, :overtaken_by(2))]) == [("a", 1s), ("c", 2s), ("b", 2s), ("d", 5s)]
+  expect replay_alarms([at(1, :overtaken_by(2))]) == [("a", 1s), ("c", 2s), ("b", 2s), ("d", 5s)]
 }
 
 test "timers that fall due in a suspension fire together when it ends" {
-  expect diary([at(0, :suspension(3s))]) == [("a", 4s), ("b", 4s), ("c", 4s), ("d", 5s)]
+  expect replay_alarms([at(0, :suspension(3s))]) == [("a", 4s), ("b", 4s), ("c", 4s), ("d", 5s)]
 }
 
 test "overdue timers are tied" {
   plan = [at(0, :suspension(3s)), at(0, :overtaken_by(2))]
-  expect diary(plan) == [("c", 4s), ("a", 4s), ("b", 4s), ("d", 5s)]
+  expect replay_alarms(plan) == [("c", 4s), ("a", 4s), ("b", 4s), ("d", 5s)]
 }
 
 test "a swap can't fire a timer that isn't due, has fired or doesn't exist" {
   swap = at(1, :overtaken_by(each(0, 1, 3, 99)))
-  expect diary([swap]) fails :never_happened(_)
+  expect replay_alarms([swap]) fails :never_happened(_)
 }
 
 test "a swap can't fire a timer that's being held back" {
-  expect diary([at(1, :late(1s)), at(2, :overtaken_by(1))]) fails :never_happened(_)
+  expect replay_alarms([at(1, :late(1s)), at(2, :overtaken_by(1))]) fails :never_happened(_)
 }
 
 test "a plan that's out of order is refused" {
   missed = at(0, :late(1ms))
-  expect diary([at(3, :late(1ms)), missed]) fails :never_happened(Disturbance { timer: 0, .. })
+  expect replay_alarms([at(3, :late(1ms)), missed]) fails :never_happened(Disturbance {
+    timer: 0,
+    ..,
+  })
 }
 
 test "a refusal names the first disturbance that never happened" {
   plan = [at(0, :late(1ms)), at(99, :late(1ms)), at(3, :late(1ms))]
-  expect diary(plan) fails :never_happened(Disturbance { timer: 99, .. })
+  expect replay_alarms(plan) fails :never_happened(Disturbance { timer: 99, .. })
 }
 
 fn read_clocks(
@@ -86,29 +84,4 @@ test "a suspension starts the count of immediate firings afresh" {
 
   // A jump lets no time elapse.
   expect awkward.replay(program, tight, [at(2, :jump_forward(1h))]).ending == :stalled
-}
-
-test "a disturbance can be as large as its limit, and no larger" {
-  (largest, too_large): (Kind, Kind) = each(
-    (:late(2s), :late(2s + 1us)),
-    (:suspension(1m), :suspension(1m + 1us)),
-    (:jump_forward(1h), :jump_forward(1h + 1us)),
-    (:jump_back(1h), :jump_back(1h + 1us)),
-  )
-
-  expect diary([at(0, largest)]).size == 4
-  expect diary([at(0, too_large)]) fails :beyond_limits
-}
-
-test "a timer can't be made early, or be held back twice" {
-  expect diary([at(0, :late(-1ms))]) fails :beyond_limits
-  expect diary([at(0, :late(2s)), at(0, :late(1s))]) fails :beyond_limits
-}
-
-test "a plan can't have too many disturbances" {
-  expect diary(List.filled_by(4, timer => at(timer, :late(1ms)))) fails :beyond_limits
-}
-
-test "calm limits allow nothing" (disturbance: Disturbance) {
-  expect not Limits.calm(1m).allows([disturbance])
 }

@@ -1,7 +1,5 @@
 // Findings in round numbers.
 import awkward { Disturbance, Limits, Problem }
-import sim
-import tasks
 import ./helpers { at, found, plans }
 import ./programs { Sleeper, alarms, got_reply, request, tick_if_late }
 import ./scripts { scripted }
@@ -164,11 +162,3 @@ test "a finding keeps its shrunk size if the round one would miss the tie that i
   report = awkward.explore(program, limits, diary => diary[1] != ("a", 1_023_456us))
   expect plans(report) == [[at(0, :late(23_456us)), at(0, :overtaken_by(1))]]
 }
-
-test "a negative unit is refused" {
-  sim.allow_panics(1)
-  round_to = each(-1us, -1s)
-  expect tasks.isolated(() => Limits { ..usual, round_to }) fails tasks.StopReport { .. }
-}
-
-expect usual.round_to == 0s and calm.round_to == 0s
