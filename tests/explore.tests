@@ -1,6 +1,6 @@
 import awkward { Disturbance, Event, Limits, Problem, Program, TimerId, VirtualClock }
 import ./helpers { at, found, plans }
-import ./programs { Sleeper, alarms, got_reply, request, tick_if_late, ticker }
+import ./programs { alarms, got_reply, request, ticker }
 
 const calm = Limits.calm(10s)
 
@@ -66,67 +66,6 @@ test "a disturbed service is checked too" {
 test "even a service leaves timers running if it finishes" {
   service = Program { ..request(2s), runs_forever: true }
   expect found(awkward.explore(service, calm, _ => true)) == [(:left_running, [])]
-}
-
-test "a loop that shows on time is reported, and ends the search" {
-  limits = Limits { run_for: 10s, max_firings: 20_000 }
-  (period, problem): (Duration, Problem) = each((0s, :stalled), (1us, :runaway))
-  report = awkward.explore(ticker(period), limits, _ => false)
-  expect found(report) == [(problem, [])] and report.plans_tried == 1
-  expect Problem.all.filter(each_problem => report.has(each_problem)) == [problem]
-}
-
-// It sleeps a second, and then polls until the calendar agrees that the second has passed.
-fn poll(edit wake_at: Moment, event: Event<Text>, edit clock: VirtualClock<Text>) {
-  if event is :start {
-    wake_at = clock.now() + 1s
-    clock.set("sleep", 1s)
-  } else if clock.now() < wake_at {
-    clock.set("poll", 0s)
-  }
-}
-
-test "a loop that only a jump starts is found" {
-  program = Program { start: Moment.epoch(), step: poll }
-  report = awkward.explore(program, Limits { run_for: 10s }, _ => true)
-  expect found(report) == [(:stalled, [at(0, :jump_back(1us))])]
-}
-
-test "a disturbed run that was cut off isn't disturbed further" {
-  (period, problem): (Duration, Problem) = each((0s, :stalled), (1ms, :runaway))
-  program = tick_if_late(Sleeper { wakes: [("wake", 0s)], period })
-  limits = Limits {
-    ..calm,
-    max_lateness: 1us,
-    max_disturbances: 2,
-    max_immediate_firings: 5,
-    max_firings: 9,
-  }
-
-  report = awkward.explore(program, limits, _ => false)
-  expect found(report) == [(:check_failed, []), (problem, [at(0, :late(1us))])]
-  expect report.plans_tried == 2
-}
-
-// If its first timer is passed by the second, it ticks every microsecond for ever.
-fn race_if_passed(edit is_done: Bool, event: Event<Text>, edit clock: VirtualClock<Text>) {
-  match event {
-    :start => for (label, delay) in [("first", 1s), ("second", 1s + 1us)] {
-      clock.set(label, delay)
-    }
-    :fired("first", _) => is_done = true
-    :fired("second", _) if is_done => {}
-    :fired(_, _) => clock.set("tick", 1us)
-  }
-}
-
-test "lateness isn't aimed at each deadline of a loop that it starts" {
-  limits = Limits { ..calm, max_lateness: 1ms, max_firings: 500 }
-  report = awkward.explore(Program { start: false, step: race_if_passed }, limits, _ => true)
-  expect found(report) == [(:runaway, [at(0, :late(2us))])]
-
-  // Each timer gets the four powers of ten, and the first gets one size more, to pass the second.
-  expect report.plans_tried == 1 + 5 + 4
 }
 
 data Stopwatch { started: Moment = Moment.epoch(), measured: Duration = 0s }

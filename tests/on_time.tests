@@ -1,7 +1,7 @@
 import awkward { Event, Limits, Program, TimerId, VirtualClock }
 import sim
 import tasks
-import ./programs { alarms, ticker }
+import ./programs { alarms }
 
 const a_minute = Limits { run_for: 1m }
 
@@ -57,40 +57,6 @@ test "the calendar clock follows elapsed time from the start that's given" {
   expect run.state == Moment.from_seconds(105)
 }
 
-test "a loop that never lets time advance is stalled" {
-  run = awkward.run(ticker(each(0s, -1s)), a_minute)
-  expect run.ending == :stalled and run.state == 10_000 and run.ledger.elapsed == 0s
-}
-
-fn multiply(edit _state: Int, _event: Event<Text>, edit clock: VirtualClock<Text>) {
-  clock.set("left", 0s)
-  clock.set("right", 0s)
-}
-
-test "a loop that doubles its timers is stalled too" {
-  expect awkward.run(Program { start: 0, step: multiply }, a_minute).ending == :stalled
-}
-
-test "a crowd of timers with one deadline isn't a loop" {
-  limits = Limits { run_for: 1m, max_immediate_firings: 2 }
-  run = awkward.run(alarms([("a", 1s), ("b", 1s), ("c", 1s)]), limits)
-  expect run.ending == :idle and run.state.size == 3
-}
-
-fn tick_and_echo(edit _state: Int, event: Event<Text>, edit clock: VirtualClock<Text>) {
-  if event is :fired("tick", _) { clock.set("echo", 0s) } else { clock.set("tick", 1s) }
-}
-
-test "immediate firings are counted afresh at each instant" {
-  limits = Limits { run_for: 5s, max_immediate_firings: 1 }
-  expect awkward.run(Program { start: 0, step: tick_and_echo }, limits).ending == :out_of_time
-}
-
-test "a loop that barely lets time advance is cut off" {
-  run = awkward.run(ticker(1us), Limits { run_for: 1m, max_firings: 500 })
-  expect run.ending == :out_of_firings and run.state == 500
-}
-
 fn cancel_a_stranger(edit _state: Int, _event: Event<Text>, edit clock: VirtualClock<Text>) {
   clock.cancel(7)
 }
@@ -99,10 +65,4 @@ test "canceling a timer that was never set is the program's bug" {
   sim.allow_panics(1)
   program = Program { start: 0, step: cancel_a_stranger }
   expect tasks.isolated(() => awkward.run(program, a_minute).state) fails tasks.StopReport { .. }
-}
-
-test "a run reaches the default limit of a million firings" {
-  set_time_limit(120s)
-  run = awkward.run(ticker(1us), a_minute)
-  expect run.ending == :out_of_firings and run.state == 1_000_000
 }

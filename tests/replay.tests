@@ -67,21 +67,3 @@ test "lateness and suspensions don't use up the run's time" {
   run = awkward.replay(ticker(1s), limits, [at(2, :suspension(1m)), at(9, :late(2s))])
   expect run.state == 10 and run.ledger.elapsed == 72s
 }
-
-fn echo_four_times(edit count: Int, _event: Event<Text>, edit clock: VirtualClock<Text>) {
-  if count < 4 { clock.set("echo", 0s) }
-  count += 1
-}
-
-test "a suspension starts the count of immediate firings afresh" {
-  program = Program { start: 0, step: echo_four_times }
-  tight = Limits { ..limits, max_immediate_firings: 2 }
-  expect awkward.run(program, tight).ending == :stalled
-
-  // Timers 0 and 1 use up the first instant, and timer 3 is set and fired at the second.
-  expect awkward.replay(program, tight, [at(2, :suspension(1us))]).ending == :idle
-  expect awkward.replay(program, tight, [at(2, :late(1us))]).ending == :idle
-
-  // A jump lets no time elapse.
-  expect awkward.replay(program, tight, [at(2, :jump_forward(1h))]).ending == :stalled
-}

@@ -162,3 +162,13 @@ test "a finding keeps its shrunk size if the round one would miss the tie that i
   report = awkward.explore(program, limits, diary => diary[1] != ("a", 1_023_456us))
   expect plans(report) == [[at(0, :late(23_456us)), at(0, :overtaken_by(1))]]
 }
+
+test "a runaway's sentence names the limit of the run with its reported size" {
+  (round_to, size, words): (Duration, Duration, Text) =
+    each((0s, 20_001us, "max_firings: tick (#8,"), (40ms, 40ms, "max_timers: tick (#5,"))
+
+  tight = Limits { ..only_late, max_firings: 8, max_timers: 10, round_to }
+  report = awkward.explore(tick_if_late(Sleeper { doubles_from: 40ms }), tight, _ => true)
+  expect plans(report) == [[at(0, :late(size))]]
+  expect report.findings[0].describe().contains(words)
+}
