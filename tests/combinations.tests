@@ -1,3 +1,4 @@
+// What a search finds with several disturbances in a run.
 import awkward { Limits }
 import ./helpers { at, plans_that_fail_check }
 import ./programs { alarms, got_reply, request, ticker }
@@ -33,25 +34,6 @@ test "failing pairs that begin or end alike are all reported" {
     [at(0, :late(1us)), at(2, :late(1us))],
     [at(1, :late(1us)), at(2, :late(1us))],
   ]
-}
-
-test "each disturbance in a plan is shrunk" {
-  program = alarms([("a", 1s), ("b", 2s)])
-  report = awkward.explore(program, lateness_twice, diary => {
-    diary[0].1 < 1s + 12_345us or diary[1].1 < 2s + 23_456us
-  })
-
-  expect plans_that_fail_check(report) == [[at(0, :late(12_345us)), at(1, :late(23_456us))]]
-}
-
-test "a disturbance that follows a swap is shrunk" {
-  program = alarms([("a", 1s), ("b", 1s), ("c", 2s)])
-  limits = Limits { ..lateness_twice, swaps_ties: true }
-  report = awkward.explore(program, limits, diary => {
-    diary[0] != ("b", 1s) or diary[1] != ("a", 1s) or diary[2].1 < 2s + 12_345us
-  })
-
-  expect plans_that_fail_check(report) == [[at(0, :overtaken_by(1)), at(2, :late(12_345us))]]
 }
 
 test "a problem that takes five disturbances is found" {

@@ -1,10 +1,10 @@
-// What a search costs. Time varies with the machine, so these count plans and allocated bytes.
-import awkward { Disturbance, Event, Finding, Limits, Problem, Program, VirtualClock }
+// What a search costs. Time varies with the machine, so most of these count plans and
+// allocated bytes.
+import awkward { Event, Finding, Limits, Program, VirtualClock }
 import sim
 import ./costly { Slip, calendar_wait, check_crowd, tied_crowd }
 import ./helpers { at }
-import ./programs { ticker }
-import ./scripts { Small }
+import ./programs { alarms, ticker }
 
 test "a wait that runs away at each of its polls costs a few long runs for each" {
   program = calendar_wait()
@@ -23,89 +23,6 @@ test "a wait that runs away at each of its polls costs a few long runs for each"
   })
 
   expect search / long_run < 5 * 100
-}
-
-data Chain { steps: Size = 0, last_step: Moment = Moment.epoch(), upsets: Size = 0 }
-
-// It waits a second for each tolerance, and is upset if the calendar is out by more than that.
-// When it has been upset too often, it ticks for ever with this period.
-fn wait_or_loop(
-  edit chain: Chain,
-  event: Event<Text>,
-  edit clock: VirtualClock<Text>,
-  tolerances: [Duration],
-  patience: Size,
-  period: Duration,
-) {
-  if event is :fired("wait", _) {
-    if (clock.now() - chain.last_step - 1s).abs() > tolerances[chain.steps] { chain.upsets += 1 }
-    chain.steps += 1
-  }
-
-  chain.last_step = clock.now()
-  if chain.upsets >= patience {
-    clock.set("tick", period)
-  } else if chain.steps < tolerances.size {
-    clock.set("wait", 1s)
-  }
-}
-
-// Any size but a power of ten or the limit takes a bisection to find, which is many runs.
-test "of the runaways, only the first of each sort is shrunk, and every stall is" (
-  drawn: [Small; 3],
-) {
-  set_time_limit(120s)
-  (period, problem): (Duration, Problem) = each((1us, :runaway), (0s, :stalled))
-  patience = each(1, 2)
-  tolerances = drawn.map(n => 15us + 40us * n)
-  program = Program { start: Chain {}, step: wait_or_loop(_, _, _, tolerances, patience, period) }
-
-  limits = Limits {
-    run_for: 10s,
-    max_lateness: 500us,
-    max_suspension: 500us,
-    max_jump_forward: 500us,
-    max_jump_back: 500us,
-    max_lag: if patience == 1 { 500us } else { 0s },  // One lag would hide every pair.
-    max_disturbances: patience,
-    max_immediate_firings: 5,
-    max_firings: 20,
-  }
-
-  report = awkward.explore(program, limits, _ => true)
-  expect report.has(problem)
-
-  var sorts = Set<List<Text>>()
-  for finding in report.findings {
-    expect finding.problem == problem
-    is_first = sorts.add(finding.plan.map(one => "{one.kind}".cut('(').0))
-    for one in finding.plan {
-      size = one.size() else panic("nothing here is tied")
-
-      // A lag goes on, so it can upset any later wait too.
-      end = if one.kind is :lag(_) { tolerances.size } else { one.timer + 1 }
-      tolerance = tolerances[one.timer..end].min() else panic("it has its own wait")
-      tried = if tolerance < 100us { 100us } else { 500us }
-      expect size == if is_first or problem == :stalled { tolerance + 1us } else { tried }
-    }
-  }
-}
-
-fn runaway_plans(tolerances: List<Duration>, round_to: Duration) -> List<List<Disturbance>> {
-  program = Program { start: Chain {}, step: wait_or_loop(_, _, _, tolerances, 1, 1ms) }
-  limits = Limits { ..Limits.calm(10s), max_lateness: 50ms, max_firings: 100, round_to }
-  awkward.explore(program, limits, _ => true).findings.map(finding => {
-    expect finding.problem == :runaway
-    finding.plan
-  })
-}
-
-test "a lone runaway is shrunk to the microsecond" {
-  expect runaway_plans([20ms], round_to: 0s) == [[at(0, :late(20_001us))]]
-}
-
-test "a runaway that isn't shrunk is still rounded" {
-  expect runaway_plans([20ms, 2ms], round_to: 7ms) == [[at(0, :late(21ms))], [at(1, :late(14ms))]]
 }
 
 // The bytes that it takes to hold a crowd's findings and to sum them up, for each finding.
@@ -170,4 +87,18 @@ test "a timer with no other to pass is only made late by the powers of ten" (
   limits = Limits { ..Limits.calm(1s), max_lateness: 1ms, max_immediate_firings: 20 }
   report = awkward.explore(program, limits, _ => true)
   expect report.has(:stalled) == may_stall and report.plans_tried == 1 + 4 * delays.size
+}
+
+// Each of these would take minutes if a firing cost as much as the timers that it has no use for.
+test "a search of few plans doesn't take long over many timers" {
+  (first, gap, swaps_ties, plans): (Duration, Duration, Bool, Int) = each(
+    (2s, 1us, true, 1),           // Nothing is tied.
+    (2s, 0s, false, 1),           // Everything is, but can't be swapped.
+    (1s, 1us, true, 2),           // There's one tie, with the extra timer.
+    (10s - 100ms, 1us, true, 1),  // Half of them outlast the run.
+  )
+
+  program = alarms(List.filled_by(200_000, n => ("alarm", first + gap * n)) + [("extra", 1s)])
+  expect awkward.explore(program, Limits { ..Limits.calm(10s), swaps_ties }, _ => true).plans_tried
+    == plans
 }

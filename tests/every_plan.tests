@@ -1,6 +1,5 @@
 // Compares the search with one that replays every plan there is. No limit here is over two
 // microseconds, so the real search has no size to skip, and the two have to agree exactly.
-// Rounding is compared with a plain version too, on larger sizes.
 import awkward { Disturbance, Kind, Limits, Problem, Program }
 import ./helpers { Plan, found }
 import ./scripts { Request, Seen, Small, script_of }
@@ -110,74 +109,4 @@ test "the search finds just what trying every plan finds" (
   // Plans that differ only in their sizes are reported once.
   expect failures.map(without_sizes).sorted()
     == Set.of(expected.failures.map(without_sizes)).keys().sorted()
-}
-
-fn next_multiple(size: Duration, unit: Duration) -> Duration {
-  var multiple = unit
-  while multiple < size { multiple += unit }
-  multiple
-}
-
-fn in_round_numbers(plan: Plan, unit: Duration) -> Plan {
-  plan.map(one => Disturbance {
-    ..one,
-    kind: match one.kind {
-      :late(size) => :late(next_multiple(size, unit))
-      :overtaken_by(other) => :overtaken_by(other)
-      :suspension(size) => :suspension(next_multiple(size, unit))
-      :jump_forward(size) => :jump_forward(next_multiple(size, unit))
-      :jump_back(size) => :jump_back(next_multiple(size, unit))
-      :lag(size) => :lag(next_multiple(size, unit))
-    },
-  })
-}
-
-test "rounding changes nothing but sizes, and does so whenever the round plan has the problem" (
-  first: [Small; 3],
-  rest: [[Request; 1]; 3],
-  largest: [Small; 5],
-  runs_forever: Bool,
-  list: List<Small>?,
-  rarity: Small,
-  spare_firings: Small,
-) {
-  set_time_limit(120s)
-  program = with_list(script_of(first, rest), 3us, runs_forever, list)
-  limits = Limits {
-    run_for: 12us,
-    max_lateness: 3us * largest[0],
-    max_suspension: 3us * largest[1],
-    max_jump_forward: 3us * largest[2],
-    max_jump_back: 3us * largest[3],
-    max_lag: 3us * largest[4],
-    max_disturbances: each(1, 2),
-    max_immediate_firings: 2,
-    max_firings: 3 + spare_firings,
-  }
-
-  odds = 2 + 5 * rarity
-  exact = awkward.explore(program, limits, seen => is_lucky(seen, odds))
-  for round_to in [1us, 2us, 5us] {
-    report = awkward.explore(program, Limits { ..limits, round_to }, seen => is_lucky(seen, odds))
-    expect report.plans_tried == exact.plans_tried and report.findings.size == exact.findings.size
-    for i, shrunk in exact.findings {
-      finding = report.findings[i]
-      round = in_round_numbers(shrunk.plan, round_to)
-      run = awkward.replay(program, limits, round) catch _ {
-        expect finding == shrunk
-        continue
-      }
-
-      if problems_of(run, runs_forever, list, odds).has(shrunk.problem) {
-        expect finding.problem == shrunk.problem and finding.plan == round
-        expect finding.ending == run.ending and finding.pending_count == run.pending().size
-        expect finding.first_pending == run.pending().first_items(3)
-        expect finding.disturbed == shrunk.disturbed.map(timer => run.ledger.timers[timer.id])
-        expect finding.problem != :left_running
-          or finding.left_running() == left_running(run, runs_forever, list)
-      } else {
-        expect finding == shrunk
-      }
-    }
-  }
 }

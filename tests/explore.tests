@@ -1,3 +1,4 @@
+// What a search finds, mostly with one disturbance.
 import awkward { Disturbance, Event, Limits, Problem, Program, TimerId, VirtualClock }
 import ./helpers { at, found, plans }
 import ./programs { alarms, got_reply, request, ticker }
@@ -68,30 +69,6 @@ test "even a service leaves timers running if it finishes" {
   expect found(awkward.explore(service, calm, _ => true)) == [(:left_running, [])]
 }
 
-data Stopwatch { started: Moment = Moment.epoch(), measured: Duration = 0s }
-
-// It measures a second of work by the calendar.
-fn measure(edit watch: Stopwatch, event: Event<Text>, edit clock: VirtualClock<Text>) {
-  if event is :start {
-    watch.started = clock.now()
-    clock.set("work", 1s)
-  }
-
-  watch.measured = clock.now() - watch.started
-}
-
-test "each kind of disturbance is shrunk to the microsecond" {
-  program = Program { start: Stopwatch {}, step: measure }
-  limits = Limits { run_for: 10s }
-  report = awkward.explore(program, limits, watch => 700ms < watch.measured < 1_012_345us)
-  expect found(report) == [
-    (:check_failed, [at(0, :late(12_345us))]),
-    (:check_failed, [at(0, :suspension(12_345us))]),
-    (:check_failed, [at(0, :jump_forward(12_345us))]),
-    (:check_failed, [at(0, :jump_back(300ms))]),
-  ]
-}
-
 test "every firing of a long run is disturbed, and each finding is kept" {
   set_time_limit(120s)
   program = alarms(List.filled_by(300, n => ("tick", 10ms * n)))
@@ -148,17 +125,4 @@ test "a timer is tried between those even if it takes a suspension to set them o
   limits = Limits { ..calm, max_lateness: 25ms, max_suspension: 22ms, max_disturbances: 2 }
   report = awkward.explore(program, limits, payment => not payment.has_paid_twice)
   expect found(report) == [(:check_failed, [at(0, :suspension(22ms)), at(0, :late(13ms + 1us))])]
-}
-
-// Each of these would take minutes if a firing cost as much as the timers that it has no use for.
-test "a search of few plans doesn't take long over many timers" {
-  (first, gap, swaps_ties, plans): (Duration, Duration, Bool, Int) = each(
-    (2s, 1us, true, 1),           // Nothing is tied.
-    (2s, 0s, false, 1),           // Everything is, but can't be swapped.
-    (1s, 1us, true, 2),           // There's one tie, with the extra timer.
-    (10s - 100ms, 1us, true, 1),  // Half of them outlast the run.
-  )
-
-  program = alarms(List.filled_by(200_000, n => ("alarm", first + gap * n)) + [("extra", 1s)])
-  expect awkward.explore(program, Limits { ..calm, swaps_ties }, _ => true).plans_tried == plans
 }

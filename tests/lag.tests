@@ -116,20 +116,6 @@ test "a lag never happens at a timer that's canceled first" {
   ]) fails :never_happened(Disturbance { timer: 0, .. })
 }
 
-test "a timeline shows a lag once, where it begins" {
-  run = awkward.replay(ticker(4s), one_lag, [at(0, :lag(10ms))])
-  expect run.timeline().lines() == [
-    "        0s  set tick (#0, deadline 4s)",
-    "        4s  ! timers start to lag by 10ms just before tick (#0, deadline 4s)",
-    "     4.01s  fire tick (#0, deadline 4s)",
-    "     4.01s  set tick (#1, deadline 8.01s)",
-    "     8.02s  fire tick (#1, deadline 8.01s)",
-    "     8.02s  set tick (#2, deadline 12.02s)",
-    "    10.01s  end: out_of_time",
-    "    10.01s  pending tick (#2, deadline 12.02s)",
-  ]
-}
-
 test "the search finds lateness that adds up" {
   report = awkward.explore(chain(), one_lag, is_in_time)
   expect report.findings.map(finding => (finding.problem, finding.plan[0].timer))
@@ -203,13 +189,4 @@ test "work that a lag pushes past the end is left running, unless a service excu
   finding = awkward.explore(program, limits, _ => true).findings[0]
   expect finding.plan == [at(1, :lag(5264us))]
   expect finding.left_running().map(timer => timer.label) == left
-}
-
-test "a summary keeps a lag apart from lateness, and each hides the pair" {
-  limits = Limits { ..one_lag, max_lateness: 20ms, max_disturbances: 2 }
-  report = awkward.explore(alarms([("a", 1s)]), limits, diary => diary[0].1 < 1005ms)
-  expect report.summary().lines().filter(line => line.starts_with("-")) == [
-    "- If a (#0, deadline 1s) is 5ms late, the check fails.",
-    "- If timers start to lag by 5ms just before a (#0, deadline 1s), the check fails.",
-  ]
 }

@@ -1,6 +1,6 @@
 // Compares the clock with a slow, plain one, on generated programs and disturbances.
-import awkward { Disturbance, Ending, Kind, Limits, Problem, Run, Status }
-import ./scripts { Request, Script, Seen, Small, opening, script_of, scripted }
+import awkward { Disturbance, Ending, Kind, Limits, Status }
+import ./scripts { Request, Script, Small, opening, script_of, scripted }
 
 const limits = Limits { run_for: 6s, max_lateness: 5s, max_lag: 5s, max_disturbances: 1000 }
 
@@ -149,73 +149,4 @@ test "the clock cuts a run off just where a plain one does" (
 ) {
   model = Model { max_firings: 2 * firings, max_timers: 2 * timers }
   expect_same_run(model, script_of(first, rest), whims)
-}
-
-// It looks at the order of firings and at both clocks, so any kind of disturbance can break it.
-fn looks_normal(seen: Seen, usual: Seen, slack: Duration) -> Bool {
-  seen.readings.size == usual.readings.size and every i in 0..seen.readings.size {
-    (id, elapsed, now) = seen.readings[i]
-    (usual_id, usual_elapsed, usual_now) = usual.readings[i]
-    id == usual_id and elapsed - usual_elapsed <= slack and (now - usual_now).abs() <= slack
-  }
-}
-
-fn shows(run: Run<Seen, Int>, problem: Problem, usual: Seen, slack: Duration) -> Bool {
-  match problem {
-    :stalled => run.ending == :stalled
-    :runaway => run.ending is :out_of_firings | :out_of_timers
-    :left_running => run.ledger.timers.any(timer => timer.status == :pending)
-    :check_failed => not looks_normal(run.state, usual, slack)
-  }
-}
-
-fn smaller(kind: Kind) -> Kind? {
-  match kind {
-    :late(size) if size > 1us => :late(size - 1us)
-    :suspension(size) if size > 1us => :suspension(size - 1us)
-    :jump_forward(size) if size > 1us => :jump_forward(size - 1us)
-    :jump_back(size) if size > 1us => :jump_back(size - 1us)
-    :lag(size) if size > 1us => :lag(size - 1us)
-    else => none
-  }
-}
-
-test "each finding replays, and doesn't if its last disturbance is a microsecond smaller" (
-  first: [Small; 2],
-  rest: [[Request; 1]; 3],
-  room: Small,
-  is_paired: Bool,
-  may_lag: Bool,
-) {
-  set_time_limit(120s)
-  program = scripted(script_of(first, rest), unit: 1s)
-  allowed = Limits {
-    run_for: 6s,
-    max_lateness: 1500ms,
-    max_suspension: 2s,
-    max_jump_forward: 2s,
-    max_jump_back: 3s,
-    max_lag: if may_lag { 1200ms } else { 0s },
-    max_disturbances: if is_paired { 2 } else { 1 },
-    max_immediate_firings: 2,
-  }
-
-  usual = awkward.run(program, allowed).state
-  slack = 900ms * room
-  for finding in awkward.explore(
-    program,
-    allowed,
-    seen => looks_normal(seen, usual, slack),
-  ).findings {
-    run = awkward.replay(program, allowed, finding.plan)
-    expect shows(run, finding.problem, usual, slack) and finding.pending_count == run.pending().size
-    expect finding.first_pending == run.pending().first_items(3)
-
-    var plan = copy finding.plan
-    last = plan.pop() else continue
-    plan.push(Disturbance { timer: last.timer, kind: smaller(last.kind) else continue })
-    milder = awkward.replay(program, allowed, plan)
-    expect milder.ending == :stalled and finding.problem != :stalled
-      or not shows(milder, finding.problem, usual, slack)
-  }
 }

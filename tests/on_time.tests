@@ -1,3 +1,4 @@
+// Runs with no disturbance.
 import awkward { Event, Limits, Program, TimerId, VirtualClock }
 import sim
 import tasks

@@ -1,3 +1,4 @@
+// What each disturbance does to a run, and when a plan never happens. Lag is in lag.tests.
 import awkward { Disturbance, Event, Limits, Program, VirtualClock }
 import ./helpers { at }
 import ./programs { replay_alarms, ticker }

@@ -1,8 +1,9 @@
 // Findings in round numbers.
 import awkward { Disturbance, Limits, Problem }
-import ./helpers { at, found, plans }
+import ./helpers { Plan, at, found, plans }
 import ./programs { Sleeper, alarms, got_reply, request, tick_if_late }
-import ./scripts { scripted }
+import ./scripts { Request, Small, script_of, scripted }
+import ./verdicts { is_lucky, left_running, problems_of, with_list }
 
 const usual = Limits { run_for: 10s }
 const calm = Limits.calm(10s)
@@ -56,7 +57,7 @@ test "a swap has no size to round" {
 }
 
 // The check fails if the one timer is over 20 ms late, and the calendar is over 2.5 s ahead.
-fn late_and_ahead(max_lateness: Duration) -> List<List<Disturbance>> {
+fn late_and_ahead(max_lateness: Duration) -> List<Plan> {
   limits = Limits {
     ..calm,
     max_lateness,
@@ -171,4 +172,74 @@ test "a runaway's sentence names the limit of the run with its reported size" {
   report = awkward.explore(tick_if_late(Sleeper { doubles_from: 40ms }), tight, _ => true)
   expect plans(report) == [[at(0, :late(size))]]
   expect report.findings[0].describe().contains(words)
+}
+
+fn next_multiple(size: Duration, unit: Duration) -> Duration {
+  var multiple = unit
+  while multiple < size { multiple += unit }
+  multiple
+}
+
+fn in_round_numbers(plan: Plan, unit: Duration) -> Plan {
+  plan.map(one => Disturbance {
+    ..one,
+    kind: match one.kind {
+      :late(size) => :late(next_multiple(size, unit))
+      :overtaken_by(other) => :overtaken_by(other)
+      :suspension(size) => :suspension(next_multiple(size, unit))
+      :jump_forward(size) => :jump_forward(next_multiple(size, unit))
+      :jump_back(size) => :jump_back(next_multiple(size, unit))
+      :lag(size) => :lag(next_multiple(size, unit))
+    },
+  })
+}
+
+test "rounding changes nothing but sizes, and does so whenever the round plan has the problem" (
+  first: [Small; 3],
+  rest: [[Request; 1]; 3],
+  largest: [Small; 5],
+  runs_forever: Bool,
+  list: List<Small>?,
+  rarity: Small,
+  spare_firings: Small,
+) {
+  set_time_limit(120s)
+  program = with_list(script_of(first, rest), 3us, runs_forever, list)
+  limits = Limits {
+    run_for: 12us,
+    max_lateness: 3us * largest[0],
+    max_suspension: 3us * largest[1],
+    max_jump_forward: 3us * largest[2],
+    max_jump_back: 3us * largest[3],
+    max_lag: 3us * largest[4],
+    max_disturbances: each(1, 2),
+    max_immediate_firings: 2,
+    max_firings: 3 + spare_firings,
+  }
+
+  odds = 2 + 5 * rarity
+  exact = awkward.explore(program, limits, seen => is_lucky(seen, odds))
+  for round_to in [1us, 2us, 5us] {
+    report = awkward.explore(program, Limits { ..limits, round_to }, seen => is_lucky(seen, odds))
+    expect report.plans_tried == exact.plans_tried and report.findings.size == exact.findings.size
+    for i, shrunk in exact.findings {
+      finding = report.findings[i]
+      round = in_round_numbers(shrunk.plan, round_to)
+      run = awkward.replay(program, limits, round) catch _ {
+        expect finding == shrunk
+        continue
+      }
+
+      if problems_of(run, runs_forever, list, odds).has(shrunk.problem) {
+        expect finding.problem == shrunk.problem and finding.plan == round
+        expect finding.ending == run.ending and finding.pending_count == run.pending().size
+        expect finding.first_pending == run.pending().first_items(3)
+        expect finding.disturbed == shrunk.disturbed.map(timer => run.ledger.timers[timer.id])
+        expect finding.problem != :left_running
+          or finding.left_running() == left_running(run, runs_forever, list)
+      } else {
+        expect finding == shrunk
+      }
+    }
+  }
 }

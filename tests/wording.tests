@@ -1,3 +1,4 @@
+// The words of summaries, sentences and timelines.
 import awkward { BadPlan, Limits, Problem, Program }
 import ./helpers { at }
 import ./programs { alarms, got_reply, request, ticker }
@@ -125,4 +126,27 @@ test "a plan that can't be replayed says why" {
   expect "{BadPlan.beyond_limits}" == "the limits don't allow these disturbances"
   expect "{BadPlan.never_happened(at(3, :late(1ms)))}"
     == "the disturbance of timer #3 never got its chance"
+}
+
+test "a timeline shows a lag once, where it begins" {
+  run = awkward.replay(ticker(4s), Limits { ..calm, max_lag: 20ms }, [at(0, :lag(10ms))])
+  expect run.timeline().lines() == [
+    "        0s  set tick (#0, deadline 4s)",
+    "        4s  ! timers start to lag by 10ms just before tick (#0, deadline 4s)",
+    "     4.01s  fire tick (#0, deadline 4s)",
+    "     4.01s  set tick (#1, deadline 8.01s)",
+    "     8.02s  fire tick (#1, deadline 8.01s)",
+    "     8.02s  set tick (#2, deadline 12.02s)",
+    "    10.01s  end: out_of_time",
+    "    10.01s  pending tick (#2, deadline 12.02s)",
+  ]
+}
+
+test "a summary keeps a lag apart from lateness, and each hides the pair" {
+  limits = Limits { ..calm, max_lag: 20ms, max_lateness: 20ms, max_disturbances: 2 }
+  report = awkward.explore(alarms([("a", 1s)]), limits, diary => diary[0].1 < 1005ms)
+  expect report.summary().lines().filter(line => line.starts_with("-")) == [
+    "- If a (#0, deadline 1s) is 5ms late, the check fails.",
+    "- If timers start to lag by 5ms just before a (#0, deadline 1s), the check fails.",
+  ]
 }
