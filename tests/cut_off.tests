@@ -146,6 +146,25 @@ test "a loop that only a jump starts is found" {
   expect found(report) == [(:stalled, [at(0, :jump_back(1us))])]
 }
 
+fn keep_to_schedule(edit steps: Int, _event: Event<Text>, edit clock: VirtualClock<Text>) {
+  steps += 1
+  clock.set("tick", 100ms * steps - clock.elapsed())
+}
+
+test "a ticker that catches up is called stalled, unless the limit leaves it room" {
+  service = Program { start: 0, step: keep_to_schedule, runs_forever: true }
+  limits = Limits { ..Limits.calm(300ms), max_suspension: 2s, max_immediate_firings: 10 }
+  report = awkward.explore(service, limits, _ => true)
+  expect report.plans_tried == 25
+  expect found(report)
+    == List.filled_by(3, timer => (Problem.stalled, [at(timer, :suspension(1100ms))].list()))
+
+  expect report.findings[0].describe().ends_with(": tick (#11, deadline 1.2s).")
+  expect awkward
+    .explore(service, Limits { ..limits, max_immediate_firings: 20 }, _ => true)
+    .passed()
+}
+
 test "a disturbed run that was cut off isn't disturbed further" {
   (period, problem): (Duration, Problem) = each((0s, :stalled), (1ms, :runaway))
   program = tick_if_late(Sleeper { wakes: [("wake", 0s)], period })

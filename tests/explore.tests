@@ -1,7 +1,9 @@
 // What a search finds, mostly with one disturbance.
 import awkward { Disturbance, Event, Limits, Problem, Program, TimerId, VirtualClock }
+import sim
+import tasks
 import ./helpers { at, found, plans }
-import ./programs { alarms, got_reply, request, ticker }
+import ./programs { Diary, alarms, got_reply, request, ticker }
 
 const calm = Limits.calm(10s)
 
@@ -55,6 +57,15 @@ test "a timer that outlasts the run is left running, unless the program runs for
 test "a service is checked when its time runs out" {
   service = Program { ..ticker(1s), runs_forever: true }
   expect found(awkward.explore(service, calm, ticks => ticks == 9)) == [(:check_failed, [])]
+}
+
+test "a service in which nothing fires takes one plan, and is still checked" {
+  service = Program { ..alarms([("later", 1h)]), runs_forever: true }
+  limits = Limits { run_for: 10s }
+  report = awkward.explore(service, limits, _ => true)
+  expect report.passed() and report.plans_tried == 1
+  expect awkward.explore(service, limits, _ => false).findings.map(finding => finding.describe())
+    == ["Even on time, the check fails."]
 }
 
 test "a disturbed service is checked too" {
@@ -125,4 +136,20 @@ test "a timer is tried between those even if it takes a suspension to set them o
   limits = Limits { ..calm, max_lateness: 25ms, max_suspension: 22ms, max_disturbances: 2 }
   report = awkward.explore(program, limits, payment => not payment.has_paid_twice)
   expect found(report) == [(:check_failed, [at(0, :suspension(22ms)), at(0, :late(13ms + 1us))])]
+}
+
+fn panic_if_late(diary: Diary) -> Bool {
+  if diary.any(line => line.1 > 2s) { panic("the last step was late") }
+  true
+}
+
+test "a panic in the check ends the search, and gives no report" {
+  program = alarms([("a", 1s), ("b", 2s)])
+  expect awkward.explore(program, calm, panic_if_late).passed()
+
+  sim.allow_panics(1)
+  limits = Limits { ..calm, max_lateness: 50ms }
+  expect tasks.isolated(
+    () => awkward.explore(program, limits, panic_if_late).passed()
+  ) fails tasks.StopReport { .. }
 }

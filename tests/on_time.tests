@@ -52,6 +52,21 @@ test "nothing fires after the program has finished" {
   expect run.ending == :finished and run.pending().map(timer => timer.label) == ["second"]
 }
 
+fn finish_then_set(edit _state: Int, _event: Event<Text>, edit clock: VirtualClock<Text>) {
+  clock.finish()
+  clock.set("a", 0s)
+}
+
+test "a timer that's set after finish never fires, and is left running" {
+  program = Program { start: 0, step: finish_then_set }
+  run = awkward.run(program, Limits.calm(10s))
+  expect run.ending == :finished and run.ledger.timers.map(timer => timer.status) == [:pending]
+
+  report = awkward.explore(program, Limits.calm(10s), _ => true)
+  expect report.findings.map(finding => finding.describe())
+    == ["Even on time, timers are left running: a (#0, deadline 0s)."]
+}
+
 test "the calendar clock follows elapsed time from the start that's given" {
   limits = Limits { run_for: 1m, starts_at: Moment.from_seconds(100) }
   run = awkward.run(Program { start: Moment.epoch(), step: finish_early }, limits)

@@ -129,6 +129,21 @@ fn service<State: Owned + Copy>(
   Program { ..program, runs_forever: true }.expecting(listing(_, labels))
 }
 
+fn beat_unless_late(edit last_step: Duration, _event: Event<Text>, edit clock: VirtualClock<Text>) {
+  if clock.elapsed() - last_step <= 1020ms { clock.set("beat", 1s) }
+  last_step = clock.elapsed()
+}
+
+test "a service whose timers die out passes, unless its check notices" {
+  program = service(Program { start: 0s, step: beat_unless_late }, ["beat"])
+  report = awkward.explore(program, limits, _ => true)
+  expect report.passed() and report.plans_tried == 19
+
+  run = awkward.replay(program, limits, [at(0, :late(21ms))])
+  expect run.ending == :idle and run.ledger.elapsed == 1021ms
+  expect awkward.explore(program, limits, last_step => last_step >= 3s).has(:check_failed)
+}
+
 test "an entry goes to the first pending timer that was set, and not the first that's due" {
   program = service(alarms([("a", 1s), ("a", 2h), ("a", 1h)]), ["a"])
   expect leaks(program) == [([], "a #1, a #2", "a #2")]
@@ -168,6 +183,7 @@ test "a finding is plain data, which can be taken apart, rebuilt and printed" {
   finding = awkward.explore(ticker(1s), limits, _ => true).findings[0]
   expect finding is Finding { problem: :left_running, plan: [], disturbed: [], .. }
   expect Finding { ..finding, plan: [] }.left_running() == awkward.run(ticker(1s), limits).pending()
+  expect Finding { ..finding, problem: :check_failed }.left_running() == []
   expect "{finding}".contains("tick")
 }
 

@@ -1,7 +1,7 @@
 // Which findings are shrunk, and how far.
 import awkward { Disturbance, Event, Kind, Limits, Problem, Program, Run, VirtualClock }
 import ./helpers { Plan, at, found, plans_that_fail_check }
-import ./programs { alarms }
+import ./programs { Sleeper, alarms, tick_if_late }
 import ./scripts { Request, Seen, Small, script_of, scripted }
 
 data Stopwatch { started: Moment = Moment.epoch(), measured: Duration = 0s }
@@ -199,4 +199,16 @@ test "a lone runaway is shrunk to the microsecond" {
 
 test "a runaway that isn't shrunk is still rounded" {
   expect runaway_plans([20ms, 2ms], round_to: 7ms) == [[at(0, :late(21ms))], [at(1, :late(14ms))]]
+}
+
+test "a summary may show a runaway that wasn't shrunk" {
+  program = tick_if_late(Sleeper { wakes: [("a", 20ms), ("b", 2ms)] })
+  limits = Limits { ..Limits.calm(10s), max_lateness: 50ms, max_firings: 100 }
+  report = awkward.explore(program, limits, _ => true)
+  expect found(report) == [(:runaway, [at(0, :late(20_001us))]), (:runaway, [at(1, :late(10ms))])]
+  expect report.summary().lines()[..2] == [
+    "2 findings from 13 plans:",
+    "- If b (#1, deadline 2s) is 10ms late, timers keep firing past max_firings: "
+      + "tick (#100, deadline 2.109s).",
+  ]
 }

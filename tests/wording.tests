@@ -42,6 +42,14 @@ test "a finding with two disturbances gives them in order" {
       + "timeout (#1, deadline 1s) wins a tie with reply (#0, deadline 200ms), the check fails."
 }
 
+test "a list of three timers names them all, and counts no more" {
+  program = alarms([("a", 20s), ("b", 40s), ("c", 30s)])
+  expect awkward.explore(program, calm, _ => true).findings.map(finding => finding.describe()) == [
+    "Even on time, timers are left running: a (#0, deadline 20s), b (#1, deadline 40s), "
+      + "c (#2, deadline 30s).",
+  ]
+}
+
 test "a long list of timers is cut short, and says so" {
   program = alarms(List.filled_by(5, n => ("t{n}", 20s)))
   expect awkward.explore(program, calm, _ => true).findings[0].describe()
@@ -76,6 +84,33 @@ test "a timeline shows every timer's fate" {
     "        1s  fire timeout (#1, deadline 1s)",
     "        1s  end: finished",
     "        1s  pending reply (#0, deadline 970ms)",
+  ]
+}
+
+test "a timeline shows a suspension, a swap and a jump at one timer in order" {
+  plan = [at(0, :suspension(1500ms)), at(0, :overtaken_by(1)), at(0, :jump_forward(5s))]
+  limits = Limits { run_for: 10s, max_disturbances: 3 }
+  expect awkward.replay(alarms([("a", 1s), ("b", 2s)]), limits, plan).timeline().lines()[2..] == [
+    "        1s  ! the program is suspended for 1.5s just before a (#0, deadline 1s)",
+    "      2.5s  ! b (#1, deadline 2s) wins a tie with a (#0, deadline 1s)",
+    "      2.5s  fire b (#1, deadline 2s)",
+    "      2.5s  ! the calendar jumps forward 5s just before a (#0, deadline 1s)",
+    "      2.5s  fire a (#0, deadline 1s)",
+    "      2.5s  end: idle",
+  ]
+}
+
+test "a timeline shows a lag once, where it begins" {
+  run = awkward.replay(ticker(4s), Limits { ..calm, max_lag: 20ms }, [at(0, :lag(10ms))])
+  expect run.timeline().lines() == [
+    "        0s  set tick (#0, deadline 4s)",
+    "        4s  ! timers start to lag by 10ms just before tick (#0, deadline 4s)",
+    "     4.01s  fire tick (#0, deadline 4s)",
+    "     4.01s  set tick (#1, deadline 8.01s)",
+    "     8.02s  fire tick (#1, deadline 8.01s)",
+    "     8.02s  set tick (#2, deadline 12.02s)",
+    "    10.01s  end: out_of_time",
+    "    10.01s  pending tick (#2, deadline 12.02s)",
   ]
 }
 
@@ -126,20 +161,6 @@ test "a plan that can't be replayed says why" {
   expect "{BadPlan.beyond_limits}" == "the limits don't allow these disturbances"
   expect "{BadPlan.never_happened(at(3, :late(1ms)))}"
     == "the disturbance of timer #3 never got its chance"
-}
-
-test "a timeline shows a lag once, where it begins" {
-  run = awkward.replay(ticker(4s), Limits { ..calm, max_lag: 20ms }, [at(0, :lag(10ms))])
-  expect run.timeline().lines() == [
-    "        0s  set tick (#0, deadline 4s)",
-    "        4s  ! timers start to lag by 10ms just before tick (#0, deadline 4s)",
-    "     4.01s  fire tick (#0, deadline 4s)",
-    "     4.01s  set tick (#1, deadline 8.01s)",
-    "     8.02s  fire tick (#1, deadline 8.01s)",
-    "     8.02s  set tick (#2, deadline 12.02s)",
-    "    10.01s  end: out_of_time",
-    "    10.01s  pending tick (#2, deadline 12.02s)",
-  ]
 }
 
 test "a summary keeps a lag apart from lateness, and each hides the pair" {
