@@ -248,15 +248,11 @@ fn rounded_finding<State: Owned + Copy, Label: Owned + Copy>(
     is_repeatable(program, limits, check, result)
   }
 
-  // It has the round sizes just when those cause the problem within the limits.
-  spec rounded = plan.map(one => one.rounded_up(limits.round_to))
-  claim result.plan == if causes(program, limits, check, rounded, problem) { rounded } else { plan }
+  claim result.plan == plan_to_report(program, limits, check, plan, problem)
 
-  // Larger sizes may pass a limit or miss the problem, so the round plan has to be run too.
-  round = plan.map(one => one.rounded_up(limits.round_to))
-  if round != plan
-      and attempt(program, limits, round) is some(run)
-      and problems(program, run, check).has(problem) {
+  // Larger sizes may pass a limit or miss the problem, so the rounded plan has to be run too.
+  rounded = plan.map(one => one.rounded_up(limits.round_to))
+  if rounded != plan and reproduce(program, limits, check, rounded, problem) is some(run) {
     return Finding.of(problem, program, run)
   }
 
@@ -288,8 +284,7 @@ fn shrink<State: Owned + Copy, Label: Owned + Copy>(
       middle = too_small + (enough - too_small) / 2
       var smaller = copy best
       smaller[position] = disturbance.resized(middle)
-      if attempt(program, limits, smaller) is some(run)
-          and problems(program, run, check).has(problem) {
+      if reproduce(program, limits, check, smaller, problem) is not none {
         best = smaller
         enough = middle
       } else {
@@ -299,6 +294,18 @@ fn shrink<State: Owned + Copy, Label: Owned + Copy>(
   }
 
   best
+}
+
+// Runs the plan, and returns that run if it has this problem.
+fn reproduce<State: Owned + Copy, Label: Owned + Copy>(
+  program: Program<State, Label>,
+  limits: Limits,
+  check: pure fn(State) -> Bool,
+  plan: [Disturbance],
+  problem: Problem,
+) -> Run<State, Label>? {
+  run = try attempt(program, limits, plan)
+  if problems(program, run, check).has(problem) { run } else { none }
 }
 
 // Returns none if the limits don't allow the plan, or if some of it never happens.

@@ -35,6 +35,18 @@ spec fn causes<State: Owned + Copy, Label: Owned + Copy>(
     and has_problem(program, run, check, problem)
 }
 
+// A finding has its round sizes just when those cause its problem within the limits.
+spec fn plan_to_report<State: Owned + Copy, Label: Owned + Copy>(
+  program: Program<State, Label>,
+  limits: Limits,
+  check: pure fn(State) -> Bool,
+  plan: [Disturbance],
+  problem: Problem,
+) -> [Disturbance] {
+  rounded = plan.map(one => one.rounded_up(limits.round_to))
+  if causes(program, limits, check, rounded, problem) { rounded } else { plan }
+}
+
 spec fn are_repeatable<State: Owned + Copy, Label: Owned + Copy>(
   program: Program<State, Label>,
   limits: Limits,
