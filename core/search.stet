@@ -2,7 +2,7 @@
 //
 // An importer has to prove a function again, with all of its invariants, if it calls one that has a
 // `proved require`. So only `attempt` does that here, and the others have conditions in their
-// claims.
+// claims. An importer also proves a type's claims again, so Round has `only_adds` instead.
 
 part search_terms
 
@@ -11,8 +11,9 @@ import ./disturbances { Disturbance }
 import ./excuses { is_among }
 import ./ledger { TimerId }
 import ./limits { Limits, is_within }
-import ./reports { Finding, Problem, Report, Sort, has_timers_of, sort_of }
+import ./reports { Finding, Problem, Report, has_timers_of }
 import ./runs { Program, Run, play }
+import ./sieve { Sieve }
 
 pub fn explore<State: Owned + Copy, Label: Owned + Copy>(
   program: Program<State, Label>,
@@ -51,13 +52,8 @@ pub fn explore<State: Owned + Copy, Label: Owned + Copy>(
   prove is_covered(program, limits, check, [], report.findings)
   var plans: List<List<Disturbance>> = [[]]
   for length in 0..limits.max_disturbances {
-    invariant every plan: List<Disturbance> {
-      if is_listed(program, limits, plan) and plan.size <= length {
-        is_covered(program, limits, check, plan, report.findings)
-          and (plan.size < length or length == limits.max_disturbances or plans.has(plan))
-      }
-    }
-
+    invariant report.limits == limits and are_repeatable(program, limits, check, report.findings)
+    invariant covers_up_to(program, limits, check, length, report.findings, plans)
     invariant if length == 0 {
       plans == [[]]
     } else {
@@ -74,16 +70,12 @@ pub fn explore<State: Owned + Copy, Label: Owned + Copy>(
       break
     }
 
-    spec shorter = plans
-    plans = try_one_more(program, check, plans, edit report)
-    prove every plan: List<Disturbance> {
-      if is_listed(program, limits, plan) and plan.size == length + 1 {
-        is_tried(program, limits, check, plan, report.findings, plans)
-      }
-    } by {
-      prove shorter.has(plan[..length])
-      prove plan == plan[..length] + [plan[length]]
-    }
+    var round = Round.after(report)
+    spec before = round
+    round.try_one_more(program, check, plans)
+    proof a_round_covers_one_more(program, limits, check, length, plans, before, round)
+    report = take round.report
+    plans = take round.with_room
   }
 
   prove every one: Disturbance {
@@ -97,109 +89,103 @@ pub fn explore<State: Owned + Copy, Label: Owned + Copy>(
   report
 }
 
-// Tries each of these plans with one more disturbance at its end, and reports the problems that
-// fewer disturbances didn't cause. Returns the new plans that have room for another.
-fn try_one_more<State: Owned + Copy, Label: Owned + Copy>(
+// The part of a search whose plans have one number of disturbances.
+type Round<Label: Owned + Copy> {
+  report: Report<Label>,
+  sieve: Sieve,
+  // The plans that were tried, and have room for another disturbance.
+  with_room: List<List<Disturbance>> = [],
+}
+
+fn Round.after(take report: Report<Label>) -> Round<Label> {
+  claim identical(result.report, old report)
+  claim has_reported_all_met(result)
+
+  sieve = Sieve.new(report.findings.map(finding => finding.problem))
+  Round { report, sieve }
+}
+
+// Tries each of these plans with one more disturbance at its end.
+fn Round.try_one_more<Label: Owned + Copy, State: Owned + Copy>(
+  edit self,
   program: Program<State, Label>,
   check: pure fn(State) -> Bool,
   plans: [List<Disturbance>],
-  edit report: Report<Label>,
-) -> List<List<Disturbance>> {
-  claim report.limits == old report.limits
-  claim if are_repeatable(program, report.limits, check, old report.findings) {
-    are_repeatable(program, report.limits, check, report.findings)
-  }
+) {
+  claim only_adds(program, check, old self, self)
+  claim every earlier in plans { has_tried_after(program, check, earlier, self) }
 
-  // No problem is dropped from the report, and no plan is skipped.
-  claim every problem: Problem {
-    if is_reported(old report.findings, problem) { is_reported(report.findings, problem) }
-  }
-
-  claim every earlier in plans {
-    next_choices(program, report.limits, earlier) is some(next) and every choice in next {
-      is_tried(program, report.limits, check, earlier + [choice], report.findings, result)
-    }
-  }
-
-  limits = report.limits
-  known = Set.of(report.findings.map(finding => finding.problem))
-  var reported = Set<(Problem, List<Disturbance>)>(), with_room = List<List<Disturbance>>()
-  var runaway_sorts = Set<Sort>()
   for done, earlier in plans {
-    invariant every problem: Problem {
-      if is_reported(old report.findings, problem) { is_reported(report.findings, problem) }
-    }
+    invariant only_adds(program, check, old self, self)
+    invariant every i in 0..done { has_tried_after(program, check, plans[i], self) }
 
-    invariant if are_repeatable(program, limits, check, old report.findings) {
-      are_repeatable(program, limits, check, report.findings)
-    }
+    @try_each_choice(program, check, earlier)
+  }
+}
 
-    invariant every entry in reported { is_reported(report.findings, entry.0) }
-    invariant every i in 0..done {
-      next_choices(program, limits, plans[i]) is some(listed) and every choice in listed {
-        is_tried(program, limits, check, plans[i] + [choice], report.findings, with_room)
-      }
-    }
+fn Round.try_each_choice<Label: Owned + Copy, State: Owned + Copy>(
+  edit self,
+  program: Program<State, Label>,
+  check: pure fn(State) -> Bool,
+  earlier: [Disturbance],
+) {
+  claim only_adds(program, check, old self, self)
+  claim has_tried_after(program, check, earlier, self)
 
-    next = next_choices(program, limits, earlier) else panic("a plan that has run can run again")
-    spec before = report.findings
-    spec room_before = with_room
-    for tried, choice in next {
-      invariant every problem: Problem {
-        if is_reported(before, problem) { is_reported(report.findings, problem) }
-      }
+  limits = @report.limits
+  next = next_choices(program, limits, earlier) else panic("a plan that has run can run again")
+  for done, choice in next {
+    invariant only_adds(program, check, old self, self)
+    invariant every i in 0..done { has_tried(program, check, earlier + [next[i]], self) }
 
-      invariant if are_repeatable(program, limits, check, old report.findings) {
-        are_repeatable(program, limits, check, report.findings)
-      }
+    @try_plan(program, check, earlier + [choice])
+  }
+}
 
-      invariant every kept in room_before { with_room.has(kept) }
-      invariant every entry in reported { is_reported(report.findings, entry.0) }
-      invariant every i in 0..tried {
-        is_tried(program, limits, check, earlier + [next[i]], report.findings, with_room)
-      }
+// Runs the plan, if it can be run, and reports its problems.
+fn Round.try_plan<Label: Owned + Copy, State: Owned + Copy>(
+  edit self,
+  program: Program<State, Label>,
+  check: pure fn(State) -> Bool,
+  take plan: List<Disturbance>,
+) {
+  claim only_adds(program, check, old self, self)
+  claim has_tried(program, check, old plan, self)
 
-      plan = earlier + [choice]
-      run = attempt(program, limits, plan) else continue
-      report.count_plan()
-      found = problems(program, run, check)
-      spec before_plan = report.findings
-      for seen, problem in found {
-        invariant every p: Problem {
-          if is_reported(before_plan, p) { is_reported(report.findings, p) }
-        }
+  run = attempt(program, @report.limits, plan) else return
+  @report.count_plan()
+  found = problems(program, run, check)
+  for done, problem in found {
+    invariant only_adds(program, check, old self, self)
+    invariant every i in 0..done { @sieve.has_met(found[i]) }
 
-        invariant if are_repeatable(program, limits, check, old report.findings) {
-          are_repeatable(program, limits, check, report.findings)
-        }
-
-        invariant every entry in reported { is_reported(report.findings, entry.0) }
-        invariant every i in 0..seen { is_reported(report.findings, found[i]) }
-
-        if known.has(problem) or not reported.add((problem, plan.map(one => one.shape()))) {
-          continue
-        }
-
-        // Shrinking takes dozens of runs, and a runaway's are the longest that there are.
-        may_shrink = problem != :runaway or runaway_sorts.add(sort_of(problem, plan))
-        exact = if may_shrink { shrink(program, limits, check, problem, plan) } else { copy plan }
-        spec before_finding = report.findings
-
-        // allow(slow-guard): it loops over one plan, once for each finding.
-        report.add(rounded_finding(program, limits, check, problem, exact))
-
-        // Each entry in `reported` still has a finding, and so does the new one.
-        prove every p: Problem {
-          if p == problem or is_reported(before_finding, p) { is_reported(report.findings, p) }
-        }
-      }
-
-      prove is_covered(program, limits, check, plan, report.findings)
-      if plan.size < limits.max_disturbances { with_room.push(plan) }
-    }
+    @report_if_new(program, check, problem, plan)
   }
 
-  with_room
+  if plan.size < @report.limits.max_disturbances { @with_room.push(plan) }
+}
+
+fn Round.report_if_new<Label: Owned + Copy, State: Owned + Copy>(
+  edit self,
+  program: Program<State, Label>,
+  check: pure fn(State) -> Bool,
+  problem: Problem,
+  plan: [Disturbance],
+) {
+  claim @sieve.has_met(problem)
+  claim if causes(program, @report.limits, check, plan, problem) {
+    only_adds(program, check, old self, self)
+  }
+
+  limits = @report.limits
+  exact = match @sieve.sift(problem, plan) {
+    :drop => return
+    :keep => copy plan
+    :shrink => shrink(program, limits, check, problem, plan)
+  }
+
+  // allow(slow-guard): it loops over one plan, once for each finding.
+  @report.add(rounded_finding(program, limits, check, problem, exact))
 }
 
 // Lists the disturbances to try after these. Returns none if this plan can't be run.

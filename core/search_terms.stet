@@ -108,19 +108,107 @@ spec fn is_covered<State: Owned + Copy, Label: Owned + Copy>(
   }
 }
 
-// Whether the plan is covered, and is kept for the next round if it has room for more.
-spec fn is_tried<State: Owned + Copy, Label: Owned + Copy>(
+// Whether each listed plan of up to this length is covered. `longest` has those of just this
+// length, unless they have no room for more.
+spec fn covers_up_to<State: Owned + Copy, Label: Owned + Copy>(
   program: Program<State, Label>,
   limits: Limits,
   check: pure fn(State) -> Bool,
-  plan: [Disturbance],
+  length: Int,
   findings: [Finding<Label>],
-  with_room: [List<Disturbance>],
+  longest: [List<Disturbance>],
 ) -> Bool {
-  is_covered(program, limits, check, plan, findings)
+  every plan: List<Disturbance> {
+    if is_listed(program, limits, plan) and plan.size <= length {
+      is_covered(program, limits, check, plan, findings)
+        and (plan.size < length or length == limits.max_disturbances or longest.has(plan))
+    }
+  }
+}
+
+// Whether each of the plan's problems has been sifted, and the plan is kept if it has room for
+// more.
+spec fn has_tried<State: Owned + Copy, Label: Owned + Copy>(
+  program: Program<State, Label>,
+  check: pure fn(State) -> Bool,
+  plan: [Disturbance],
+  round: Round<Label>,
+) -> Bool {
+  limits = round.report.limits
+  (every problem: Problem {
+    if causes(program, limits, check, plan, problem) { round.sieve.has_met(problem) }
+  })
     and (not can_run(program, limits, plan)
       or plan.size >= limits.max_disturbances
-      or with_room.has(plan))
+      or round.with_room.has(plan))
+}
+
+// Whether the round has tried each choice that can come after these disturbances.
+spec fn has_tried_after<State: Owned + Copy, Label: Owned + Copy>(
+  program: Program<State, Label>,
+  check: pure fn(State) -> Bool,
+  earlier: [Disturbance],
+  round: Round<Label>,
+) -> Bool {
+  next_choices(program, round.report.limits, earlier) is some(next)
+    and every choice in next { has_tried(program, check, earlier + [choice], round) }
+}
+
+spec fn has_reported_all_met<Label: Owned + Copy>(round: Round<Label>) -> Bool {
+  every problem: Problem {
+    if round.sieve.has_met(problem) { is_reported(round.report.findings, problem) }
+  }
+}
+
+// What every step of a round keeps to. No problem or plan is forgotten, the sieve only drops a
+// problem that has a finding, and the findings stay repeatable.
+spec fn only_adds<State: Owned + Copy, Label: Owned + Copy>(
+  program: Program<State, Label>,
+  check: pure fn(State) -> Bool,
+  before: Round<Label>,
+  after: Round<Label>,
+) -> Bool {
+  limits = before.report.limits
+  (earlier, later) = (before.report.findings, after.report.findings)
+  after.report.limits == limits
+    and (every problem: Problem {
+      not is_reported(earlier, problem) or is_reported(later, problem)
+    })
+    and (every problem: Problem {
+      not before.sieve.has_met(problem) or after.sieve.has_met(problem)
+    })
+    and (every plan in before.with_room { after.with_room.has(plan) })
+    and (not has_reported_all_met(before) or has_reported_all_met(after))
+    and if are_repeatable(program, limits, check, earlier) {
+      are_repeatable(program, limits, check, later)
+    }
+}
+
+proof fn a_round_covers_one_more<State: Owned + Copy, Label: Owned + Copy>(
+  program: Program<State, Label>,
+  limits: Limits,
+  check: pure fn(State) -> Bool,
+  length: Size,
+  plans: [List<Disturbance>],
+  before: Round<Label>,
+  after: Round<Label>,
+) {
+  require before.report.limits == limits, length < limits.max_disturbances
+  require covers_up_to(program, limits, check, length, before.report.findings, plans)
+  require has_reported_all_met(before), only_adds(program, check, before, after)
+  require every earlier in plans { has_tried_after(program, check, earlier, after) }
+  claim covers_up_to(program, limits, check, length + 1, after.report.findings, after.with_room)
+
+  // Each longer plan is one of these with one more choice.
+  prove every plan: List<Disturbance> {
+    if is_listed(program, limits, plan) and plan.size == length + 1 {
+      has_tried(program, check, plan, after)
+    }
+  } by {
+    prove plans.has(plan[..length])
+    prove has_tried_after(program, check, plan[..length], after)
+    prove plan == plan[..length] + [plan[length]]
+  }
 }
 
 proof fn starts_are_listed<State: Owned + Copy, Label: Owned + Copy>(
