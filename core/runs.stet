@@ -6,6 +6,7 @@ import ./effects { added_time, is_delayed_by }
 import ./excuses { Expectation, unexcused }
 import ./ledger { Entry, Ledger, Timer }
 import ./limits { Limits, is_within }
+import ./reports { Problem }
 import ./wording
 
 // The code under test. A stored function can't use ports, so every run of it can be repeated.
@@ -42,13 +43,11 @@ pub fn Program.left_running(self, run: Run<State, Label>) -> List<Timer<Label>> 
     }
   }
 
-  is_judged = match run.ending {
-    :stalled | :out_of_firings | :out_of_timers => false
-    :idle | :finished => true
-    :out_of_time => not @runs_forever or @expectation is not none
+  match @allowance(run) {
+    :no_timers => run.pending()
+    :listed(_) => unexcused(run.pending(), @excused(run))
+    :any_timers => []
   }
-
-  if is_judged { unexcused(run.pending(), @excused(run)) } else { [] }
 }
 
 // The pending timers of this run that the program's list excuses.
@@ -56,9 +55,20 @@ pub fn Program.excused(self, run: Run<State, Label>) -> List<Timer<Label>> {
   claim result.is_empty()
     or (@runs_forever and @expectation is not none and run.ending is :out_of_time)
 
-  if not @runs_forever or run.ending != :out_of_time { return [] }
-  expectation = @expectation else return []
+  :listed(expectation) = @allowance(run) else return []
   expectation.excused(run.state, run.pending())
+}
+
+// Which timers a run may have pending at its end.
+type Allowance<State: Owned + Copy, Label: Owned + Copy> =
+  | no_timers
+  | listed(read Expectation<State, Label>)
+  | any_timers
+
+fn Program.allowance(self, run: Run<State, Label>) -> Allowance<State, Label> {
+  if run.was_cut_off() { return :any_timers }
+  if not @runs_forever or run.ending != :out_of_time { return :no_timers }
+  if @expectation is some(expectation) { :listed(expectation) } else { :any_timers }
 }
 
 pub type Run<State: Owned + Copy, Label: Owned + Copy> {
@@ -101,7 +111,16 @@ pub fn Run.timeline<State: Owned + Copy, Label: Owned + Copy + Shown>(self) -> T
   wording.timeline(self)
 }
 
-internal fn Run.was_cut_off(self) -> Bool { @ending is :stalled | :out_of_firings | :out_of_timers }
+// Why the run was cut off, if it was. Such a run has no final state to judge.
+internal fn Run.cut_off_by(self) -> Problem? {
+  match @ending {
+    :stalled => :stalled
+    :out_of_firings | :out_of_timers => :runaway
+    :idle | :finished | :out_of_time => none
+  }
+}
+
+internal fn Run.was_cut_off(self) -> Bool { @cut_off_by() is not none }
 
 // If a disturbance never gets its chance, the run goes on without it and those after it.
 pub fn play<State: Owned + Copy, Label: Owned + Copy>(

@@ -321,13 +321,7 @@ fn problems<State: Owned + Copy, Label: Owned + Copy>(
     result.has(problem) == has_problem(program, run, check, problem)
   }
 
-  // A run that was cut off has no final state to judge.
-  match run.ending {
-    :stalled => return [:stalled]
-    :out_of_firings | :out_of_timers => return [:runaway]
-    :idle | :finished | :out_of_time => {}
-  }
-
+  if run.cut_off_by() is some(problem) { return [problem] }
   var found = List<Problem>()
   if not check(run.state) { found.push(:check_failed) }
   if not program.left_running(run).is_empty() { found.push(:left_running) }
