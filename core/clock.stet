@@ -16,7 +16,7 @@ pub type Ending =
   | finished        // The program said that it was done.
   | out_of_time     // No timer was due within run_for.
   | stalled         // Timers kept firing, and time didn't advance.
-  | out_of_firings  // Time advanced, but max_firings timers had fired.
+  | out_of_firings  // A timer was about to fire, but max_firings timers had fired.
   | out_of_timers   // A timer was about to fire, but more than max_timers had been set.
 
 // A timer's place in the queue. It stays there when the timer fires, is canceled or is held back,
@@ -161,12 +161,12 @@ internal fn VirtualClock.into_ledger(take self) -> Ledger<Label> {
 internal type Turn = fired(TimerId) | ended(Ending)
 
 // Lets time pass until the next timer is due and fires it, or says why the run is over.
-internal fn VirtualClock.advance(edit self, may_fire: Bool) -> Turn {
+internal fn VirtualClock.advance(edit self) -> Turn {
   claim terminates
-  claim if not may_fire { result is :ended(_) }
-  claim if result is :ended(:out_of_firings) { not may_fire }
+  claim if old @firings >= @limits.max_firings { result is :ended(_) }
+  claim if result is :ended(:out_of_firings) { @firings >= @limits.max_firings }
   claim if result is :ended(:out_of_timers) {
-    may_fire and @ledger.timers.size > @limits.max_timers
+    @firings < @limits.max_firings and @ledger.timers.size > @limits.max_timers
   }
 
   claim if result is :fired(_) | :ended(:stalled) { @ledger.timers.size <= @limits.max_timers }
@@ -205,7 +205,7 @@ internal fn VirtualClock.advance(edit self, may_fire: Bool) -> Turn {
     }
 
     @wait_until(slot.due)
-    if not may_fire { return :ended(:out_of_firings) }
+    if @firings >= @limits.max_firings { return :ended(:out_of_firings) }
     if @ledger.timers.size > @limits.max_timers { return :ended(:out_of_timers) }
     disturbance = @disturbance_for(slot.id) else return @fire(slot.id)
     @disturb(disturbance)

@@ -170,9 +170,10 @@ pub fn play<State: Owned + Copy, Label: Owned + Copy>(
   tell(program, edit state, :start, edit clock)
   loop {
     invariant tell.calls.size == 1 + clock.firings and clock.firings <= limits.max_firings
+    invariant clock.limits.max_firings == limits.max_firings
     decreases limits.max_firings - clock.firings
 
-    match clock.advance(may_fire: clock.firings < limits.max_firings) {
+    match clock.advance() {
       :fired(id) => tell(program, edit state, :fired(clock.ledger.timers[id].label, id), edit clock)
       :ended(ending) => {
         if clock.plan != plan or clock.limits != limits { clock_was_replaced() }
@@ -189,11 +190,13 @@ pub fn tell<State: Owned + Copy, Label: Owned + Copy>(
   event: Event<Label>,
   edit clock: VirtualClock<Label>,
 ) {
+  // The proof that a run ends needs these two after every step. The rest can wait till its end.
   claim clock.firings == old clock.firings
+  claim clock.limits.max_firings == old clock.limits.max_firings
 
-  firings = clock.firings
+  (firings, max_firings) = (clock.firings, clock.limits.max_firings)
   program.step(edit state, event, edit clock)
-  if clock.firings != firings { clock_was_replaced() }
+  if clock.firings != firings or clock.limits.max_firings != max_firings { clock_was_replaced() }
 }
 
 // No step can get a second clock, but a proof about an unknown step can't tell that.

@@ -51,7 +51,7 @@ expect "function-stored" '_ = Program { start: 0, step: trade(_, _, _, edit cloc
 # Making one, or reaching inside.
 expect "not-public" 'clock = VirtualClock<Text>.new(Limits.calm(1s), [])'
 expect "private-field" 'clock = VirtualClock { ..clock }'
-expect "not-public" '_ = clock.advance(true)'
+expect "not-public" '_ = clock.advance()'
 expect "private-field" '_ = clock.ledger'
 
 exit $status
