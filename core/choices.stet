@@ -6,6 +6,24 @@ import ./disturbances { Disturbance, Kind }
 import ./ledger { Entry, Ledger, TimerId }
 import ./limits { Limits }
 
+// A firing only looks at the timers within its reach, so they're indexed by when they're due. That
+// takes two indexes, since a late timer can be passed by one that isn't set yet, while a swap or a
+// suspension only involves those that are pending. Picking the pending ones out of the first index
+// would make each firing of a ticker look through all of its other ticks.
+type DueTimer = (Duration, TimerId)
+
+// Every timer that the run ever sets, sorted.
+type AllTimers = List<DueTimer>
+
+// The timers that are pending at one firing, apart from the one that fires. It isn't a SortedSet,
+// since a loop over one of those isn't proved to end.
+type PendingTimers = SortedMap<DueTimer, ()>
+
+// Both ends are included.
+fn due_between(pending: PendingTimers, first: Duration, last: Duration) -> List<DueTimer> {
+  pending.iter().at_least((first, 0)).less_than((last + 1us, 0)).map((timer, _) => timer)
+}
+
 // Lists the disturbances that could come next in this run, after any that it already has. Those
 // with the same shape are listed from the smallest to the largest. `due_times_if_late` says
 // when timers are due if the given one is held back, which can set some that this run never does.
@@ -18,8 +36,8 @@ pub fn choices<Label: Owned + Copy>(
   claim disturbs_every_firing(result, ledger, limits)
 
   last_disturbed = ledger.history.find_last_where(entry => entry.action is :disturbed(_)) else -1
-  by_due = ledger.timers.map(timer => (timer.due, timer.id)).sorted()
-  var found = List<Disturbance>(), pending = Agenda.new(), previous_step = 0s
+  all: AllTimers = ledger.timers.map(timer => (timer.due, timer.id)).sorted()
+  var found = List<Disturbance>(), pending = PendingTimers.new(), previous_step = 0s
   for position, entry in ledger.history {
     invariant every earlier in 0..position {
       if ledger.history[earlier].action is :fired(timer) and earlier > last_disturbed {
@@ -35,8 +53,9 @@ pub fn choices<Label: Owned + Copy>(
         _ = pending.remove((ledger.timers[timer].due, timer))
         if position > last_disturbed {
           firing = Firing { timer, at: entry.at, previous_step }
-          passing = firing.due_times_in_reach(by_due, ledger.history[position..], limits)
-          found.append(firing.choices(pending, passing + due_times_if_late(timer), limits))
+          followers = firing.followers(ledger.history[position..], limits)
+          passing = firing.due_times_in_reach(all, followers, limits) + due_times_if_late(timer)
+          found.append(firing.disturbances(pending, passing, limits))
         }
 
         previous_step = entry.at
@@ -47,26 +66,11 @@ pub fn choices<Label: Owned + Copy>(
   found
 }
 
-// Pending timers by when they're due, so that a firing only looks at those that are within reach.
-// It isn't a SortedSet, since a loop over one of those isn't proved to end.
-type Agenda = SortedMap<(Duration, TimerId), ()>
-
-// Both ends are included.
-fn due_between(agenda: Agenda, first: Duration, last: Duration) -> List<(Duration, TimerId)> {
-  agenda.iter().at_least((first, 0)).less_than((last + 1us, 0)).map((timer, _) => timer)
-}
-
 data Firing { timer: TimerId, at: Duration, previous_step: Duration }
 
-// When the timers are due that could pass this one if it's late. That includes some that aren't set
-// yet, but none that's set in its own step, or in the step of one that follows from it in that way.
-// `by_due` has all of the run's timers, and `history` begins with this firing.
-fn Firing.due_times_in_reach(
-  self,
-  by_due: [(Duration, TimerId)],
-  history: [Entry],
-  limits: Limits,
-) -> List<Duration> {
+// The timers that are set in this firing's step, or in the step of another follower, for as long as
+// it could be late. They can't pass it, since they wait for it. `history` begins with this firing.
+fn Firing.followers(self, history: [Entry], limits: Limits) -> Set<TimerId> {
   reach = @at + limits.max_lateness
   var followers = Set<TimerId>(), is_following = false
   for entry in history {
@@ -78,18 +82,32 @@ fn Firing.due_times_in_reach(
     }
   }
 
-  first = by_due.partition_point(((due, _)) => due <= @at)
-  end = by_due.partition_point(((due, _)) => due <= reach)
-  by_due[first..end].filter(((_, id)) => not followers.has(id)).map(((due, _)) => due)
+  followers
 }
 
-// `others` has the other pending timers, and `passing` says when those that could pass it are due.
-fn Firing.choices(self, others: Agenda, passing: [Duration], limits: Limits) -> List<Disturbance> {
+// When the timers are due that could pass this one if it's late.
+fn Firing.due_times_in_reach(
+  self,
+  all: AllTimers,
+  followers: Set<TimerId>,
+  limits: Limits,
+) -> List<Duration> {
+  first = all.partition_point(((due, _)) => due <= @at)
+  end = all.partition_point(((due, _)) => due <= @at + limits.max_lateness)
+  all[first..end].filter(((_, id)) => not followers.has(id)).map(((due, _)) => due)
+}
+
+// What to try at this firing. `passing` says when the timers that could pass it are due.
+fn Firing.disturbances(
+  self,
+  pending: PendingTimers,
+  passing: [Duration],
+  limits: Limits,
+) -> List<Disturbance> {
   claim has_each_limit(result, @timer, limits)
 
-  // A late timer can be passed by one that isn't set yet, but nothing is set in a suspension.
   lateness = sizes(limits.max_lateness, passing.map(due => due - @at))
-  falling_due = due_between(others, @at + 1us, @at + limits.max_suspension)
+  falling_due = due_between(pending, @at + 1us, @at + limits.max_suspension)
   suspensions = sizes(limits.max_suspension, falling_due.map(((due, _)) => due - @at))
 
   // Jumping back by this much makes the calendar read the same in two steps.
@@ -97,7 +115,7 @@ fn Firing.choices(self, others: Agenda, passing: [Duration], limits: Limits) -> 
 
   var kinds = lateness.map(size => Kind.late(size))
   if limits.swaps_ties {
-    kinds.append(due_between(others, 0s, @at).map(((_, other)) => Kind.overtaken_by(other)))
+    kinds.append(due_between(pending, 0s, @at).map(((_, other)) => Kind.overtaken_by(other)))
   }
 
   kinds.append(suspensions.map(size => Kind.suspension(size)))

@@ -209,6 +209,9 @@ fn next_choices<State: Owned + Copy, Label: Owned + Copy>(
 
 // When each timer is due, if the plan goes on to hold this one back for as long as it may. A run
 // with less lateness is the same until that timer fires, so these include all that could pass it.
+//
+// They also include its followers, which can't. That adds no size to try: it fires a whole
+// max_lateness late here, so they're due no sooner than that, and the limit is tried anyway.
 fn due_times_if_late<State: Owned + Copy, Label: Owned + Copy>(
   program: Program<State, Label>,
   limits: Limits,
