@@ -19,6 +19,18 @@ pub type Kind =
   // For the rest of the run, every timer that was set with a delay is due this much later.
   | lag(Duration)
 
+// A Kind without its size or its other timer.
+internal type BareKind = late | overtaken_by | suspension | jump_forward | jump_back | lag
+
+internal table bare(kind: Kind) -> BareKind {
+  :late(_)         => :late
+  :overtaken_by(_) => :overtaken_by
+  :suspension(_)   => :suspension
+  :jump_forward(_) => :jump_forward
+  :jump_back(_)    => :jump_back
+  :lag(_)          => :lag
+}
+
 // A swap has no size.
 pub fn Disturbance.size(self) -> Duration? {
   match @kind {

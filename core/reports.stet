@@ -2,7 +2,7 @@
 
 import ./batches { Batch, are_batches_of, pack, unpack }
 import ./clock { Ending }
-import ./disturbances { Disturbance }
+import ./disturbances { BareKind, Disturbance, bare }
 import ./ledger { Timer }
 import ./limits { Limits, is_within }
 import ./runs { Program, Run }
@@ -16,19 +16,10 @@ pub type Problem =
 
 // Findings are of one sort if they have the same problem, and the same kinds of disturbance in the
 // same order.
-internal type Sort = (Problem, List<Text>)
+internal type Sort = (Problem, List<BareKind>)
 
 internal fn sort_of(problem: Problem, plan: [Disturbance]) -> Sort {
-  kinds: List<Text> = plan.map(disturbance => match disturbance.kind {
-    :late(_) => "late"
-    :overtaken_by(_) => "swap"
-    :suspension(_) => "suspension"
-    :jump_forward(_) => "forward"
-    :jump_back(_) => "back"
-    :lag(_) => "lag"
-  })
-
-  (problem, kinds)
+  (problem, plan.map(disturbance => bare(disturbance.kind)))
 }
 
 // A sentence names this many timers, and counts the rest.
@@ -63,19 +54,7 @@ internal fn Finding.of<State: Owned + Copy, Label: Owned + Copy>(
     one.timer == timer.id or one.kind == :overtaken_by(timer.id)
   }))
 
-  // A runaway may have millions pending, so they aren't all copied.
-  var pending_count = 0, first_pending = List<Timer<Label>>()
-  for done, timer in run.ledger.timers {
-    spec so_far = run.ledger.timers[..done].filter(other => other.status is :pending)
-
-    invariant pending_count == so_far.size
-    invariant identical(first_pending, so_far[..min(so_far.size, timers_named)])
-
-    if timer.status is not :pending { continue }
-    if pending_count < timers_named { first_pending.push(timer) }
-    pending_count += 1
-  }
-
+  (pending_count, first_pending) = count_pending(run.ledger.timers)
   Finding {
     problem,
     plan: run.plan,
@@ -83,8 +62,32 @@ internal fn Finding.of<State: Owned + Copy, Label: Owned + Copy>(
     ending: run.ending,
     pending_count,
     first_pending,
-    leaked: if problem == :left_running { pack(program.left_running(run)) } else { [] },
+    leaked: only_for_a_leak(problem, () => pack(program.left_running(run))),
   }
+}
+
+// Returns how many timers are pending, and those of them that a sentence names. A runaway may have
+// millions, so they aren't all copied.
+fn count_pending<Label: Owned + Copy>(timers: [Timer<Label>]) -> (Size, List<Timer<Label>>) {
+  var count = 0, first = List<Timer<Label>>()
+  for done, timer in timers {
+    spec so_far = timers[..done].filter(other => other.status is :pending)
+
+    invariant count == so_far.size
+    invariant identical(first, so_far[..min(so_far.size, timers_named)])
+
+    if timer.status is not :pending { continue }
+    if count < timers_named { first.push(timer) }
+    count += 1
+  }
+
+  (count, first)
+}
+
+// Only a leak has timers left running. Reading them goes through here as well as storing them,
+// since a user can rebuild a finding with another problem.
+fn only_for_a_leak<Item: Owned>(problem: Problem, items: pure fn() -> List<Item>) -> List<Item> {
+  if problem == :left_running { items() } else { [] }
 }
 
 // Whether the finding gives the timers that this run had pending, and those that it left running.
@@ -102,7 +105,7 @@ pub spec fn has_timers_of<State: Owned + Copy, Label: Owned + Copy>(
 
 // The pending timers that weren't excused. It's empty if the finding is of another problem.
 pub fn Finding.left_running(self) -> List<Timer<Label>> {
-  if @problem == :left_running { unpack(@leaked) } else { [] }
+  only_for_a_leak(@problem, () => unpack(@leaked))
 }
 
 // One sentence that gives the cause and its effect.

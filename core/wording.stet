@@ -43,23 +43,27 @@ fn total_size(plan: [Disturbance]) -> Duration {
 }
 
 pub fn describe<Label: Owned + Copy + Shown>(finding: Finding<Label>) -> Text {
-  pending = list_timers(finding.first_pending, finding.pending_count)
-  left = finding.left_running()
-  effect: Text = match finding.problem {
-    :check_failed => "the check fails"
-    :left_running => "timers are left running: {list_timers(left, left.size)}"
-    :stalled => "timers keep firing past max_immediate_firings, and time doesn't advance: {pending}"
-    :runaway if finding.ending == :out_of_timers =>
-      "timers keep being set past max_timers: {pending}"
-    :runaway => "timers keep firing past max_firings: {pending}"
-  }
-
-  if finding.plan.is_empty() { return "Even on time, {effect}." }
+  if finding.plan.is_empty() { return "Even on time, {effect(finding)}." }
   causes = finding.plan.map(disturbance => cause(disturbance, id => {
     finding.disturbed.first_where(timer => timer.id == id) else panic("a finding has its timers")
   }))
 
-  "If {causes.join(", and then ")}, {effect}."
+  "If {causes.join(", and then ")}, {effect(finding)}."
+}
+
+fn effect<Label: Owned + Copy + Shown>(finding: Finding<Label>) -> Text {
+  looping: Str = match finding.problem {
+    :check_failed => return "the check fails"
+    :left_running => {
+      left = finding.left_running()
+      return "timers are left running: {list_timers(left, left.size)}"
+    }
+    :stalled => "keep firing past max_immediate_firings, and time doesn't advance"
+    :runaway if finding.ending == :out_of_timers => "keep being set past max_timers"
+    :runaway => "keep firing past max_firings"
+  }
+
+  "timers {looping}: {list_timers(finding.first_pending, finding.pending_count)}"
 }
 
 fn cause<Label: Owned + Copy + Shown>(
