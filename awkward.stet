@@ -7,8 +7,9 @@ import ./core/batches
 import ./core/choices { is_at_limit }
 import ./core/clock
 import ./core/disturbances
-import ./core/effects { delays_are_limited, is_lateness_within, lag_is_exact, lags_once }
+import ./core/effects { delays_are_limited, is_lateness_within }
 import ./core/excuses
+import ./core/lag_proof { lag_is_exact, lags_once }
 import ./core/ledger
 import ./core/limits { is_within }
 import ./core/reports

@@ -4,9 +4,10 @@
 import ./disturbances { Disturbance }
 import ./effects {
   added_time, calendar_shift, is_calendar_within, is_delayed_by, lateness, latest,
-  nothing_is_clamped, total_lag, lag_is_limited, totals_are_limited,
+  nothing_is_clamped, totals_are_limited,
 }
-import ./ledger { Entry, Ledger, Timer, TimerId, lag_met }
+import ./lag_proof { lag_is_limited, lag_met, total_lag }
+import ./ledger { Entry, Ledger, Timer, TimerId }
 import ./limits { Limits, Span, is_within }
 
 pub type Event<Label: Owned + Copy> = start | fired(Label, TimerId)

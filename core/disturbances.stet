@@ -83,8 +83,3 @@ spec fn is_next_multiple(size: Duration, to: Duration, unit: Duration) -> Bool {
     and to.micros() % unit.micros() == 0
     and size.micros() <= to.micros() < size.micros() + unit.micros()
 }
-
-// The size of a lag, in microseconds. Any other kind counts as 0.
-pub spec fn lag_of(one: Disturbance) -> Int {
-  if one.kind is :lag(size) { size.micros() } else { 0 }
-}

@@ -1,8 +1,9 @@
 // What a plan may do to a run. These are only for claims, and share no code with the clock. They
 // count in microseconds, since a Duration's arithmetic is clamped.
 
-import ./disturbances { Disturbance, lag_of }
-import ./ledger { Entry, Ledger, Timer, TimerId, firing_meets_lag, lag_met, lags_in }
+import ./disturbances { Disturbance }
+import ./lag_proof { lag_is_limited, lag_met, meets_no_more_than_all, total_lag }
+import ./ledger { Ledger, Timer, TimerId }
 import ./limits { Limits, is_within }
 
 // How long the plan holds this timer back.
@@ -14,8 +15,6 @@ pub spec fn lateness(plan: [Disturbance], id: TimerId) -> Int {
 pub spec fn suspended(plan: [Disturbance]) -> Int {
   plan.sum(one => if one.kind is :suspension(size) { size.micros() } else { 0 })
 }
-
-pub spec fn total_lag(plan: [Disturbance]) -> Int { plan.sum(one => lag_of(one)) }
 
 // How much longer than run_for the plan lets a run last.
 pub spec fn added_time(plan: [Disturbance]) -> Int {
@@ -86,26 +85,6 @@ pub spec fn is_lateness_within<Label: Owned + Copy>(limits: Limits, ledger: Ledg
   }
 }
 
-// A lag is never skipped or doubled. A timer with a delay that fires after it began has all of it,
-// once, and any other timer has none. This reads the history, and doesn't rely on `lag_met`.
-pub spec fn lags_once<Label: Owned + Copy>(ledger: Ledger<Label>) -> Bool {
-  every begun, start in ledger.history {
-    every position, firing in ledger.history {
-      if start.action is :disturbed(one)
-          and one.kind is :lag(size)
-          and firing.action is :fired(id) {
-        timer = ledger.timers[id]
-        lag = if begun < position and timer.deadline > timer.set_at { size.micros() } else { 0 }
-        own = lateness(ledger.disturbances(), id)
-        0
-          <= own
-          <= firing.at.micros() - timer.deadline.micros() - lag
-          <= own + suspended(ledger.disturbances())
-      }
-    }
-  }
-}
-
 // The calendar is never further from elapsed time than one limit for each jump that way.
 pub spec fn is_calendar_within<Label: Owned + Copy>(
   limits: Limits,
@@ -135,47 +114,6 @@ pub proof fn delays_are_limited<Label: Owned + Copy>(limits: Limits, ledger: Led
   } by {
     meets_no_more_than_all(ledger.history, timer.id)
   }
-}
-
-pub proof fn lag_is_exact<Label: Owned + Copy>(limits: Limits, ledger: Ledger<Label>) {
-  require is_within(limits, ledger.disturbances()), is_delayed_by(ledger.disturbances(), ledger)
-  claim lags_once(ledger)
-
-  has_one_lag_at_most(limits, ledger.disturbances())
-  history_has_each_lag(ledger.history)
-
-  prove every begun, start in ledger.history {
-    every position, firing in ledger.history {
-      if start.action is :disturbed(one)
-          and one.kind is :lag(size)
-          and firing.action is :fired(id) {
-        lag_met(ledger.history, id) == if begun < position { size.micros() } else { 0 }
-      }
-    }
-  } by {
-    firing_meets_lag(ledger, begun, position)
-  }
-}
-
-proof fn has_one_lag_at_most(limits: Limits, plan: [Disturbance]) {
-  require is_within(limits, plan)
-  claim plan.count(one => one.kind is :lag(_)) <= 1
-}
-
-proof fn history_has_each_lag(history: [Entry]) {
-  spec plan = history.flat_map(entry => if entry.action is :disturbed(one) { [one] } else { [] })
-  claim lags_in(history) == plan.count(one => one.kind is :lag(_))
-}
-
-proof fn meets_no_more_than_all(history: [Entry], id: TimerId) {
-  spec plan = history.flat_map(entry => if entry.action is :disturbed(one) { [one] } else { [] })
-  claim if every one in plan { lag_of(one) >= 0 } { lag_met(history, id) <= total_lag(plan) }
-}
-
-pub proof fn lag_is_limited(limits: Limits, plan: [Disturbance]) {
-  require is_within(limits, plan)
-  claim if not plan.any(one => one.kind is :lag(_)) { total_lag(plan) == 0 }
-  claim 0 <= total_lag(plan) <= limits.max_lag.micros()
 }
 
 proof fn lateness_is_limited(limits: Limits, plan: [Disturbance], id: TimerId) {

@@ -1,7 +1,10 @@
 // The record of a run: how much time has elapsed, and what became of each timer. A timer can only
 // fire through a Ledger, so its claims hold whatever the scheduler or the user's program does.
 
-import ./disturbances { Disturbance, lag_of }
+part ledger_terms
+
+import ./disturbances { Disturbance }
+import ./lag_proof { lag_met, lag_of }
 import ./limits { Span }
 
 // Timers are numbered from 0, in the order in which they were set.
@@ -153,111 +156,4 @@ pub fn Ledger.is_pending(self, id: TimerId) -> Bool {
   claim result == (id < @timers.size and @timers[id].status == :pending)
 
   id < @timers.size and @timers[id].status is :pending
-}
-
-// Whether every timer that fired did so exactly at its deadline, and no pending one is overdue.
-pub spec fn Ledger.is_on_time(self) -> Bool {
-  every timer in @timers {
-    timer.due == timer.deadline and match timer.status {
-      :pending => @elapsed <= timer.deadline
-      :fired(at) => at == timer.deadline
-      :canceled(_) => true
-    }
-  }
-}
-
-// The disturbances that the history shows, in order.
-pub spec fn Ledger.disturbances(self) -> [Disturbance] {
-  @history.flat_map(entry => if entry.action is :disturbed(one) { [one] } else { [] })
-}
-
-// How many timers have been both set and fired at the current instant.
-pub spec fn Ledger.immediate_firings(self) -> Int {
-  @timers.count(timer => timer.set_at == @elapsed and timer.status == :fired(@elapsed))
-}
-
-pub spec fn Ledger.firings(self) -> Int { @history.count(entry => entry.action is :fired(_)) }
-
-// The lag that began before this timer fired or was canceled, in microseconds.
-pub spec fn lag_met(history: [Entry], id: TimerId) -> Int {
-  last = history.last() else return 0
-  earlier = history[..history.size - 1]
-  lag_met(earlier, id)
-    + if is_unsettled(earlier, id) and last.action is :disturbed(one) { lag_of(one) } else { 0 }
-}
-
-pub spec fn lags_in(history: [Entry]) -> Int {
-  history.count(entry => entry.action is :disturbed(one) and one.kind is :lag(_))
-}
-
-// If a run has one lag, a timer that fired has met it just if it fired afterward.
-pub proof fn firing_meets_lag<Label: Owned + Copy>(
-  ledger: Ledger<Label>,
-  begun: Size,
-  position: Size,
-) {
-  require begun < ledger.history.size, position < ledger.history.size, lags_in(ledger.history) <= 1
-  claim if ledger.history[begun].action is :disturbed(one)
-      and one.kind is :lag(size)
-      and ledger.history[position].action is :fired(id) {
-    lag_met(ledger.history, id) == if begun < position { size.micros() } else { 0 }
-  }
-
-  if ledger.history[position].action is :fired(id) {
-    meets_only_lag(ledger.history, begun, id)
-    prove ledger.history == ledger.history[..begun] + ledger.history[begun..]
-
-    // The firing is in the part after the lag began, or else in the part before.
-    prove if begun < position { times_in(ledger.history[begun..], :fired(id)) > 0 }
-    prove if position < begun { times_in(ledger.history[..begun], :fired(id)) > 0 }
-  }
-}
-
-proof fn meets_only_lag(history: [Entry], begun: Size, id: TimerId) {
-  require begun < history.size, lags_in(history) <= 1
-  claim if history[begun].action is :disturbed(one) and one.kind is :lag(size) {
-    lag_met(history, id) == if is_unsettled(history[..begun], id) { size.micros() } else { 0 }
-  }
-
-  meets_no_lag(history[..begun], id)
-  if begun < history.size - 1 { meets_only_lag(history[..history.size - 1], begun, id) }
-}
-
-proof fn meets_no_lag(history: [Entry], id: TimerId) {
-  claim if lags_in(history) == 0 { lag_met(history, id) == 0 }
-}
-
-spec fn is_unsettled(history: [Entry], id: TimerId) -> Bool {
-  times_in(history, :fired(id)) == 0 and times_in(history, :canceled(id)) == 0
-}
-
-spec fn times_in(history: [Entry], action: Action) -> Int {
-  history.count(entry => entry.action == action)
-}
-
-spec fn is_true_of<Label: Owned + Copy>(entry: Entry, timers: [Timer<Label>]) -> Bool {
-  match entry.action {
-    :set(id) => id < timers.size and timers[id].set_at == entry.at
-    :fired(id) => id < timers.size and timers[id].status == :fired(entry.at)
-    :canceled(id) => id < timers.size and timers[id].status == :canceled(entry.at)
-    :disturbed(_) => true
-  }
-}
-
-// Whether every earlier timer is still there, and only a pending one has changed, in its
-// status or in when it's due.
-spec fn only_settles<Label: Owned + Copy>(before: [Timer<Label>], after: [Timer<Label>]) -> Bool {
-  before.size <= after.size and every id, timer in before {
-    identical(after[id], Timer { ..timer, due: after[id].due, status: after[id].status })
-      and (timer.status == :pending or identical(after[id], timer))
-  }
-}
-
-spec fn changes_only<Label: Owned + Copy>(
-  id: TimerId,
-  before: [Timer<Label>],
-  after: [Timer<Label>],
-) -> Bool {
-  before.size == after.size
-    and every other, timer in before { other == id or identical(after[other], timer) }
 }
