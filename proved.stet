@@ -2,7 +2,9 @@
 // so this gives it one that can ask anything of the clock, in any order, and end with any verdict.
 import ./awkward { Disturbance, Event, Limits, Program, Report, Run, Timer, TimerId, VirtualClock }
 import ./core/clock { ledger_of }
-import ./core/excuses { first_of_each, is_split, times_labeled, times_listed, without }
+import ./core/excuses {
+  first_of_each, excusing_splits_the_timers, times_labeled, times_listed, without,
+}
 import ./core/limits { is_within }
 import ./core/runs { is_latest_news, tell }
 
@@ -71,7 +73,7 @@ pub fn judge_any(start: Puppet, runs_forever: Bool, run: Run<Puppet, Text>) -> L
     }
   }
 
-  proof is_split(pending, expected(run.state))
+  proof excusing_splits_the_timers(pending, expected(run.state))
   Program { start, step: obey, runs_forever }.expecting(expected).left_running(run)
 }
 

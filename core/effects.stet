@@ -2,9 +2,13 @@
 // count in microseconds, since a Duration's arithmetic is clamped.
 
 import ./disturbances { Disturbance }
-import ./lag_proof { lag_is_limited, lag_met, meets_no_more_than_all, total_lag }
+import ./lag_proof { lag_is_limited, lag_met, no_timer_meets_more_than_the_total, total_lag }
 import ./ledger { Ledger, Timer, TimerId }
 import ./limits { Limits, is_within }
+
+// A Duration is clamped at the first of these, and a Moment at the second, either side of 1970.
+const longest_duration = 1 << 60
+const furthest_moment = 1 << 59
 
 // How long the plan holds this timer back.
 pub spec fn lateness(plan: [Disturbance], id: TimerId) -> Int {
@@ -57,7 +61,9 @@ pub spec fn latest<Label: Owned + Copy>(
 // make a timer due after the longest Duration, which no run reaches.
 pub spec fn is_delayed_by<Label: Owned + Copy>(plan: [Disturbance], ledger: Ledger<Label>) -> Bool {
   every timer in ledger.timers {
-    min(earliest(plan, ledger, timer), 1 << 60) <= timer.due.micros() <= latest(plan, ledger, timer)
+    min(earliest(plan, ledger, timer), longest_duration)
+        <= timer.due.micros()
+        <= latest(plan, ledger, timer)
       and match timer.status {
         :pending => ledger.elapsed.micros() <= latest(plan, ledger, timer)
         :fired(at) => earliest(plan, ledger, timer) <= at.micros() <= latest(plan, ledger, timer)
@@ -112,7 +118,7 @@ pub proof fn delays_are_limited<Label: Owned + Copy>(limits: Limits, ledger: Led
   prove every timer in ledger.timers {
     lag_met(ledger.history, timer.id) <= total_lag(ledger.disturbances())
   } by {
-    meets_no_more_than_all(ledger.history, timer.id)
+    no_timer_meets_more_than_the_total(ledger.history, timer.id)
   }
 }
 
@@ -143,7 +149,7 @@ pub proof fn nothing_is_clamped(limits: Limits, plan: [Disturbance]) {
       + limits.run_for.micros()
       + added_time(plan)
       + calendar_shift(plan).abs()
-    < 1 << 59
+    < furthest_moment
 
   totals_are_limited(limits, plan)
   lag_is_limited(limits, plan)

@@ -103,7 +103,10 @@ pub spec fn times_listed<Label: Owned + Copy + Equal>(entries: [Label], label: L
 }
 
 // Each timer is either excused or left over, and never both.
-pub proof fn is_split<Label: Owned + Copy + Equal>(timers: [Timer<Label>], entries: [Label]) {
+pub proof fn excusing_splits_the_timers<Label: Owned + Copy + Equal>(
+  timers: [Timer<Label>],
+  entries: [Label],
+) {
   require every i in 0..timers.size {
     every j in 0..i { timers[j].id < timers[i].id }
   }
@@ -117,14 +120,14 @@ pub proof fn is_split<Label: Owned + Copy + Equal>(timers: [Timer<Label>], entri
 
   if timers.last() is some(last) {
     earlier = timers[..timers.size - 1]
-    is_split(earlier, entries)
+    excusing_splits_the_timers(earlier, entries)
     prove not is_among(last, first_of_each(earlier, entries))
-    excuses_no_other(earlier, first_of_each(earlier, entries), last)
+    excusing_one_spares_no_other(earlier, first_of_each(earlier, entries), last)
     prove identical(timers, earlier + [last])
   }
 }
 
-proof fn excuses_no_other<Label: Owned + Copy>(
+proof fn excusing_one_spares_no_other<Label: Owned + Copy>(
   timers: [Timer<Label>],
   excused: [Timer<Label>],
   later: Timer<Label>,
@@ -134,7 +137,7 @@ proof fn excuses_no_other<Label: Owned + Copy>(
 
   if timers.last() is some(last) {
     earlier = timers[..timers.size - 1]
-    excuses_no_other(earlier, excused, later)
+    excusing_one_spares_no_other(earlier, excused, later)
     prove identical(timers, earlier + [last])
   }
 }

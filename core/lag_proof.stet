@@ -58,7 +58,7 @@ pub proof fn lag_is_limited(limits: Limits, plan: [Disturbance]) {
   claim 0 <= total_lag(plan) <= limits.max_lag.micros()
 }
 
-pub proof fn meets_no_more_than_all(history: [Entry], id: TimerId) {
+pub proof fn no_timer_meets_more_than_the_total(history: [Entry], id: TimerId) {
   spec plan = disturbances_in(history)
   claim if every one in plan { lag_of(one) >= 0 } { lag_met(history, id) <= total_lag(plan) }
 }
@@ -67,7 +67,7 @@ pub proof fn lag_is_exact<Label: Owned + Copy>(limits: Limits, ledger: Ledger<La
   require is_within(limits, ledger.disturbances()), is_delayed_by(ledger.disturbances(), ledger)
   claim lags_once(ledger)
 
-  has_one_lag_at_most(limits, ledger.disturbances())
+  a_plan_has_one_lag_at_most(limits, ledger.disturbances())
   history_has_each_lag(ledger.history)
 
   prove every begun, start in ledger.history {
@@ -79,11 +79,11 @@ pub proof fn lag_is_exact<Label: Owned + Copy>(limits: Limits, ledger: Ledger<La
       }
     }
   } by {
-    firing_meets_lag(ledger, begun, position)
+    only_later_firings_meet_the_lag(ledger, begun, position)
   }
 }
 
-proof fn has_one_lag_at_most(limits: Limits, plan: [Disturbance]) {
+proof fn a_plan_has_one_lag_at_most(limits: Limits, plan: [Disturbance]) {
   require is_within(limits, plan)
   claim plan.count(one => one.kind is :lag(_)) <= 1
 }
@@ -94,7 +94,11 @@ proof fn history_has_each_lag(history: [Entry]) {
 }
 
 // If a run has one lag, a timer that fired has met it just if it fired afterward.
-proof fn firing_meets_lag<Label: Owned + Copy>(ledger: Ledger<Label>, begun: Size, position: Size) {
+proof fn only_later_firings_meet_the_lag<Label: Owned + Copy>(
+  ledger: Ledger<Label>,
+  begun: Size,
+  position: Size,
+) {
   require begun < ledger.history.size, position < ledger.history.size, lags_in(ledger.history) <= 1
   claim if ledger.history[begun].action is :disturbed(one)
       and one.kind is :lag(size)
@@ -103,7 +107,7 @@ proof fn firing_meets_lag<Label: Owned + Copy>(ledger: Ledger<Label>, begun: Siz
   }
 
   if ledger.history[position].action is :fired(id) {
-    meets_only_lag(ledger.history, begun, id)
+    unsettled_timers_meet_the_lag(ledger.history, begun, id)
     prove ledger.history == ledger.history[..begun] + ledger.history[begun..]
 
     // The firing is in the part after the lag began, or else in the part before.
@@ -112,16 +116,18 @@ proof fn firing_meets_lag<Label: Owned + Copy>(ledger: Ledger<Label>, begun: Siz
   }
 }
 
-proof fn meets_only_lag(history: [Entry], begun: Size, id: TimerId) {
+proof fn unsettled_timers_meet_the_lag(history: [Entry], begun: Size, id: TimerId) {
   require begun < history.size, lags_in(history) <= 1
   claim if history[begun].action is :disturbed(one) and one.kind is :lag(size) {
     lag_met(history, id) == if is_unsettled(history[..begun], id) { size.micros() } else { 0 }
   }
 
-  meets_no_lag(history[..begun], id)
-  if begun < history.size - 1 { meets_only_lag(history[..history.size - 1], begun, id) }
+  no_lag_is_met_before_one_begins(history[..begun], id)
+  if begun < history.size - 1 {
+    unsettled_timers_meet_the_lag(history[..history.size - 1], begun, id)
+  }
 }
 
-proof fn meets_no_lag(history: [Entry], id: TimerId) {
+proof fn no_lag_is_met_before_one_begins(history: [Entry], id: TimerId) {
   claim if lags_in(history) == 0 { lag_met(history, id) == 0 }
 }
