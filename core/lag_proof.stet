@@ -110,8 +110,10 @@ proof fn only_later_firings_meet_the_lag<Label: Owned + Copy>(
     unsettled_timers_meet_the_lag(ledger.history, begun, id)
     prove ledger.history == ledger.history[..begun] + ledger.history[begun..]
 
-    // The firing is in the part after the lag began, or else in the part before.
+    // The firing is in the part after the lag began.
     prove if begun < position { times_in(ledger.history[begun..], :fired(id)) > 0 }
+
+    // Or else it's in the part before.
     prove if position < begun { times_in(ledger.history[..begun], :fired(id)) > 0 }
   }
 }

@@ -74,6 +74,8 @@ fn count_pending<Label: Owned + Copy>(timers: [Timer<Label>]) -> (Size, List<Tim
     spec so_far = timers[..done].filter(other => other.status is :pending)
 
     invariant count == so_far.size
+
+    // It keeps the first few, and only counts the rest.
     invariant identical(first, so_far[..min(so_far.size, timers_named)])
 
     if timer.status is not :pending { continue }

@@ -170,7 +170,6 @@ pub fn play<State: Owned + Copy, Label: Owned + Copy>(
   tell(program, edit state, :start, edit clock)
   loop {
     invariant tell.calls.size == 1 + clock.firings and clock.firings <= limits.max_firings
-    invariant clock.limits.max_firings == limits.max_firings
     decreases limits.max_firings - clock.firings
 
     match clock.advance() {
