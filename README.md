@@ -1,13 +1,13 @@
 # awkward
-Code with timeouts often passes on a perfect fake clock and fails on a real one. This Stet package runs your timer-driven code on a virtual clock: on time first, and then with late timers, swapped ties, suspensions, jumps in the calendar and, if you ask, a lag on every timer. It reports which small disturbances break your check, leave timers running, or start a loop that never lets time advance.
+Code with timeouts often passes on a perfect fake clock and fails on a real one. This Stet package runs your timer-driven code on a virtual clock, first on time and then with small *disturbances*: late timers, swapped ties, suspensions and jumps in the calendar. It reports which of them break your check, leave timers running or start an endless loop.
 
-Add it with `stet add PATH/TO/THIS/FOLDER testing/awkward`. It uses no ports, so it needs no grants.
+## Your first search
+Add the package with `stet add PATH/TO/THIS/FOLDER testing/awkward`. It uses no ports, so it needs no grants.
 
-## An example
-Write your logic as a step function. It gets `:start`, and then an event for each timer that fires. Things from outside, such as a reply, are timers too.
+Write your logic as a step function, which gets `:start` and then an event for each timer that fires. Things from outside, such as a reply, are timers too. Then give `explore` your program, how long it may run, and a check of its final state. Save this as call.stet:
 
 ```stet
-import testing/awkward { Event, Limits, Program, TimerId, VirtualClock }
+import testing/awkward { Event, Limits, Program, Report, TimerId, VirtualClock }
 
 type Alarm = reply | timeout
 data Call { timeout: TimerId = 0, has_reply: Bool = false }
@@ -23,27 +23,44 @@ fn step(edit call: Call, event: Event<Alarm>, edit clock: VirtualClock<Alarm>) {
   }
 }
 
-test "the reply beats the timeout" {
+fn search() -> Report<Alarm> {
   program = Program { start: Call {}, step }
-  report = awkward.explore(program, Limits { run_for: 10s }, call => call.has_reply)
-  expect report.summary() == "no problems"
+  awkward.explore(program, Limits { run_for: 10s }, call => call.has_reply)
 }
+
+fn main() { Console.print(search().summary()) }
+
+test "the reply beats the timeout" { expect search().summary() == "no problems" }
 ```
-That test fails, and shows why:
-```
+`stet run call.stet` prints what it takes to break the check:
+```output
 1 finding from 44 plans:
 - If reply (#0, deadline 970ms) is 30.001ms late, the check fails.
   To replay it: [Disturbance { timer: 0, kind: :late(30.001ms) }]
 ```
-A *plan* is the list of disturbances in one run. demo/main.stet is a whole program, which also prints a run's timeline.
+`stet test call.stet` fails, and its report has the same summary on one line, with escapes:
+```failure
+   left: "1 finding from 44 plans:\n- If reply (#0, deadline 970ms) is 30.001ms late, the check fails.\n  To replay it: [Disturbance \{ timer: 0, kind: :late(30.001ms) \}]"
+  right: "no problems"
+```
+A *plan* is the list of disturbances in one run. A *finding* is a plan and the *problem* that it causes, which is a failed check, timers left running, a stall or a runaway. A run is *stalled* if timers keep firing while time stands still, and it's a *runaway* if it fires or sets too many in all. To see what happened, print `awkward.replay(program, limits, plan).timeline()`, as demo/main.stet does.
+
+## Before you trust the answer
+- **"No problems" isn't a proof.** The search disturbs every firing, but it only samples the sizes. By default a run has just one disturbance, and no [lag](#lag), so lateness that adds up is missed.
+- **One problem can hide another.** A problem hides others of its kind that need more disturbances, and if two timers can leak, the report may name only one. So search again after each fix.
+- **A timer that's pending at the end is a problem,** unless you say that the program is a [service](#services). If a service doesn't list the timers that it expects, its leaks go unseen.
+- **A service whose timers die out passes, unless its check notices.** If a late heartbeat sets no more beats, the run just ends early as idle. So have your check count the beats, or look at the time of the last one.
+- **A ticker that catches up can be called stalled.** After a suspension it fires all of its missed ticks at one instant, and that looks like a loop if there are more than `max_immediate_firings`. Raise that limit above `max_suspension` divided by the period, or lower `max_suspension`.
+- **A panic in your step, check or list ends the search.** You get no report, and aren't told which plan caused it. To check a rule at every step, have the step record any breach in its state.
+- **A long run is [slow to search](#what-a-search-costs),** and a test is stopped after 30 s. Start with a `run_for` that covers a few hundred firings at most.
 
 ## The calls
 | Call | What it does |
 |-|-|
-| `explore(program, limits, check)` | Searches, and calls `check` on each run's final state. Its report has `passed()`, `summary()`, `has(problem)` and `findings`, each with a `problem`, a `plan`, its run's `ending`, the timers `left_running()`, a `pending_count` and up to three `first_pending` timers. |
+| `explore(program, limits, check)` | Searches, and returns a report with `passed()`, `summary()`, `has(problem)` and `findings`. |
 | `replay(program, limits, plan)` | Runs one plan. It fails if the limits don't allow the plan, or some of it never happens. |
 | `run(program, limits)` | Runs once, on time. Like `replay`, it returns a run with its `state`, `ending`, `pending()`, `timeline()` and `ledger.timers`. |
-| `program.expecting(labels_for)` | Returns the program with a list of the timers that it expects. See Services. |
+| `program.expecting(labels_for)` | Returns the program with a list of the timers that it expects. |
 | `program.left_running(run)` | Lists the timers that one of its runs left running. |
 | `program.excused(run)` | Lists the pending timers of one of its runs that its list excused. |
 | `clock.set(label, after)` | Sets a timer that fires once, and returns its id. |
@@ -51,17 +68,30 @@ A *plan* is the list of disturbances in one run. demo/main.stet is a whole progr
 | `clock.elapsed()`, `clock.now()` | Read elapsed time, which timers follow, and the calendar, which can jump. |
 | `clock.finish()` | Says that the program is done, and ends the run. |
 
-A timer that's pending when a run ends is reported as left running, unless the program is a service. To check a rule at every step, have the step record any breach in its state. A panic in your step, check or list isn't a finding: it ends the search, without saying which disturbance caused it.
+A finding has its `problem`, its `plan`, its run's `ending`, the timers `left_running()`, a `pending_count` and up to three `first_pending` timers. To get the rest of its pending timers, or those that were excused, replay its plan.
 
-A finding doesn't keep all of its run's pending timers, since a search may have very many findings. Replay it to get them:
-```stet
-replayed = awkward.replay(program, limits, finding.plan)
-pending = replayed.pending()
-excused = program.excused(replayed)
-```
+## Limits
+| Field | Default | What it limits |
+|-|-|-|
+| `run_for` | required | A run's elapsed time, to which each lateness, suspension and lag adds its size once |
+| `max_lateness` | 50ms | How long one timer is held back, while the others go on |
+| `swaps_ties` | true | Whether a timer may go before another that's due at the same time |
+| `max_suspension` | 1m | How long nothing fires, while both clocks go on |
+| `max_jump_forward`, `max_jump_back` | 1h | How far the calendar moves in one jump. A sleep that stops elapsed time is a jump forward |
+| `max_lag` | 0s (off) | How late every timer with a delay is, from some firing on |
+| `max_disturbances` | 1 | How many of those one run may have |
+| `max_immediate_firings` | 10,000 | How many timers may be set and fired at one instant, before the run is `:stalled` |
+| `max_firings` | 1,000,000 | How many timers may fire in a run, before it's a `:runaway` |
+| `max_timers` | 3,000,000 | How many timers may be set in a run, counting canceled ones, before it's a `:runaway` |
+
+`starts_at` sets the calendar, which otherwise starts at 2000-01-01. To turn on just some kinds of disturbance, write `Limits { ..Limits.calm(10s), max_lateness: 5ms }`.
+
+Limits apply to each disturbance, and not to their total, so two suspensions in a row can last twice `max_suspension`. Timers that became overdue in a suspension are tied, so a suspension and then a swap can fire a timeout before a reply that was due long before it.
+
+Findings give their sizes to the microsecond, unless you set `round_to`. With `round_to: 1ms`, the first example's reply is 31ms late. A finding keeps all of its exact sizes if the round ones would pass a limit or wouldn't replay its problem.
 
 ## Services
-A service is meant to have timers pending when its time runs out. Say `runs_forever: true`, and give `expecting` a function that lists their labels from the run's final state. **If a service gives no list, its leaks go unseen:** it gets "no problems", however many timers are pending when its time runs out.
+A service is meant to have timers pending when its time runs out, and it's checked then. Say `runs_forever: true`, and give `expecting` a function that lists those timers' labels from the run's final state.
 
 ```stet
 import testing/awkward { Event, Limits, Program, VirtualClock }
@@ -78,27 +108,23 @@ fn step(edit heart: Heart, event: Event<Alarm>, edit clock: VirtualClock<Alarm>)
 
 fn expected_timers(_heart: Heart) -> List<Alarm> { [:beat] }
 
-test "only the heartbeat keeps running" {
+fn main() {
   service = Program { start: Heart {}, step, runs_forever: true }.expecting(expected_timers)
   limits = Limits { ..Limits.calm(3500ms), max_lateness: 50ms }
-  expect awkward.explore(service, limits, _ => true).summary() == "no problems"
+  Console.print(awkward.explore(service, limits, _ => true).summary())
 }
 ```
-That test fails too:
-```
+That finds the leak:
+```output
 3 findings from 19 plans:
 - If beat (#0, deadline 1s) is 20.001ms late, timers are left running: probe (#2, deadline 3601.020001s).
   To replay it: [Disturbance { timer: 0, kind: :late(20.001ms) }]
   And 2 more like it, at other timers.
 ```
-- Each entry excuses one pending timer with an equal label, so list a label twice to excuse two. If more timers have it, those that were set first are excused. Any other pending timer is left running.
-- An entry with no timer to excuse isn't a problem. An empty list excuses nothing.
-- The list only counts when a program that runs for ever runs out of time. After `finish`, or without `runs_forever`, every pending timer is left running. A run that's stalled or a runaway is only reported as that.
-- A finding's `left_running()` has the timers that its sentence names and counts. It's empty in a finding of any other problem.
-- Labels only need `==` if you give a list.
+Each entry excuses one pending timer with an equal label, starting with the first that was set, so list a label twice to excuse two. Any other pending timer is left running, and a spare entry isn't a problem. The list only counts when a service runs out of time, so it excuses nothing after `finish`. Labels only need `==` if you give a list.
 
 ## Lag
-On a busy machine every timer is a little late, and code that sets each timer from the one before falls further and further behind. Lateness holds back one timer at a time, so it misses that. **Turn lag on, with `max_lag`, when a chain of waits has to keep up with something else:** polls or retries under a timeout, a lease that's renewed in steps, or ticks that are counted as time. It's off by default.
+On a busy machine every timer is a little late, and code that sets each timer from the one before falls further and further behind. Lateness holds back one timer at a time, so it misses that. Set `max_lag` when a chain of waits has to keep up with something else, as polls do under a timeout.
 
 ```stet
 import testing/awkward { Event, Limits, Program, TimerId, VirtualClock }
@@ -120,65 +146,29 @@ fn step(edit job: Job, event: Event<Alarm>, edit clock: VirtualClock<Alarm>) {
   }
 }
 
-test "twenty polls fit in the timeout" {
+fn main() {
   program = Program { start: Job {}, step }
   limits = Limits { ..Limits.calm(10s), max_lag: 20ms }
-  expect awkward.explore(program, limits, job => not job.has_given_up).summary() == "no problems"
+  Console.print(awkward.explore(program, limits, job => not job.has_given_up).summary())
 }
 ```
-That test finds the drift:
-```
+That finds the drift:
+```output
 10 findings from 121 plans:
 - If timers start to lag by 10.527ms just before poll (#1, deadline 100ms), the check fails.
   To replay it: [Disturbance { timer: 1, kind: :lag(10.527ms) }]
   And 9 more like it, at other timers.
 ```
-- A lag begins just before the timer that it names would fire, and lasts for the rest of the run. Each pending timer becomes due that much later, and each that's set afterward is due that long after its deadline. Deadlines don't change.
-- A timer that's set with no delay, or a negative one, never lags.
-- A run has one lag at most, which counts as one disturbance. Lateness adds to it. A timer that's overdue after a suspension, even counting its lag, doesn't wait any longer.
-- **Leave room in `run_for`.** A lag lengthens the run by its size just once, however many timers it delays. Work that no longer fits runs out of time, and is judged like any run that does: your check sees it unfinished, and its timers are left running unless a service's rules excuse them.
+A lag begins just before the timer that it names would fire, and lasts for the rest of the run. From then on, every timer that was set with a delay is due that much later. A run has one lag at most, which counts as one disturbance.
 
-## Limits
-| Field | Default | What it limits |
-|-|-|-|
-| `run_for` | required | A run's elapsed time, to which each lateness, suspension and lag adds its size once |
-| `max_lateness` | 50ms | How long one timer is held back, while the others go on |
-| `swaps_ties` | true | Whether a timer may go before another that's due at the same time |
-| `max_suspension` | 1m | How long nothing fires, while both clocks go on |
-| `max_jump_forward`, `max_jump_back` | 1h | How far the calendar moves in one jump. A sleep that stops elapsed time is a jump forward |
-| `max_lag` | 0s (off) | How late every timer with a delay is, from some firing on |
-| `max_disturbances` | 1 | How many of those one run may have |
-| `max_immediate_firings` | 10,000 | How many timers may be set and fired at one instant, before the run is `:stalled` |
-| `max_firings` | 1,000,000 | How many timers may fire in a run, before it's a `:runaway` |
-| `max_timers` | 3,000,000 | How many timers may be set in a run, counting canceled ones, before it's a `:runaway` |
-
-`starts_at` sets the calendar, which otherwise starts at 2000-01-01, and `round_to` gives findings in round numbers. To turn on just some kinds, write `Limits { ..Limits.calm(10s), max_lateness: 5ms }`.
-
-- **`max_timers` is only looked at when a timer is about to fire.** So a step is never cut short, and a run with nothing more to fire ends as usual. A run that it cuts off ends as `:out_of_timers`, unless it has reached `max_firings` too, and then it's `:out_of_firings`.
-- **Limits apply to each disturbance, not to their total.** So several suspensions with no step between them can together last longer than `max_suspension`, and two jumps can move the calendar twice as far as one.
-- **Timers that became overdue in a suspension are tied,** whatever their deadlines. So a suspension and then a swap can fire a timeout before a reply that was due long before it.
-
-## Round numbers
-Sizes are given to the microsecond, unless you set `round_to` to the unit that you prefer. It's 0s (off) by default and in calm limits. It can't be negative, and needn't be a power of ten. With `Limits { run_for: 10s, round_to: 1ms }`, the first example gives:
-```
-1 finding from 44 plans:
-- If reply (#0, deadline 970ms) is 31ms late, the check fails.
-  To replay it: [Disturbance { timer: 0, kind: :late(31ms) }]
-```
-- After any shrinking, each lateness, suspension, jump and lag in a finding's plan is rounded up to a whole multiple of the unit. A size that's already a multiple stays.
-- **A finding keeps all of its exact sizes if the round ones wouldn't replay it:** if one would pass its limit, if a disturbance would no longer happen, or if the problem would go away. So with `max_lateness: 35ms` and a unit of 10ms, that reply is still 30.001ms late. A limit that's a multiple of the unit is never passed.
-- A rounded finding describes the run with its round sizes, so its timers and their deadlines are the ones that a replay gives. Deadlines, the times in a timeline and a plan that you give to `replay` aren't rounded.
-- You get the same findings in the same order, from the same count of plans. Rounding costs at most one more run for each finding.
-- A summary picks the smallest finding of each sort by the sizes that are reported, and a tie goes to the first. So it may show another finding than it does with rounding off.
+Leave room in `run_for`, since a lag lengthens the run by its size just once, however many timers it delays. If the work no longer fits, your check sees it unfinished, and its timers may be reported as left running.
 
 ## What the search covers
-It disturbs every firing, but **it samples the sizes, so "no problems" isn't a proof.** It tries each limit, the powers of ten below it, the delays that reach or just pass another timer's deadline, and the jump back to the step before. Those deadlines include the ones that are only set because a timer is late, such as a retry's, so a late timer is tried in every place among the others that it can reach, unless its longest lateness gets the run cut off, which is reported. It isn't aimed at the timers that its own step sets, or that theirs go on to set, since those can't pass it. The search then shrinks what fails by bisection, to the microsecond. A failure that needs some other narrow range of sizes can be missed, such as a suspension before a request that makes its reply land between two other timers.
+At each firing it tries each limit, the powers of ten below it, the delays that reach or just pass another timer's deadline, and the jump back to the step before. So a late timer is tried in every place among the others that it can reach, even among those that are only set because it's late, unless its longest lateness gets the run cut off.
 
-**Of the runaways, only the first finding of each sort is shrunk,** since each try is such a long run. A *sort* is a problem with a sequence of kinds of disturbance, such as a runaway after a jump back. A later one keeps the first sizes that the search found to cause it, so smaller ones may cause it too. It's still rounded, and it still replays. A summary goes by the sizes that are reported, so it may show a finding that wasn't shrunk, or pass over one that would have shrunk further.
+A failure that needs some other narrow range of sizes can be missed, such as a suspension before a request that makes its reply land between two other timers. A lag isn't aimed at any deadline, and it never varies from timer to timer or ends.
 
-**A lag is only tried at `max_lag` and the powers of ten below it,** and isn't aimed at any deadline. **All lagging timers lag alike,** so it doesn't find what needs a lag that varies from timer to timer, or one that ends.
-
-**A problem hides others of its kind that need more disturbances,** until it's mended. So a timer that's left running on time hides a different one that lateness leaves. An excused timer is no problem, so it hides nothing.
+The search shrinks what fails by bisection. Runaways are slow to shrink, so only the first of each *sort* is shrunk, where a sort is a problem with a sequence of kinds of disturbance. A summary shows the smallest finding of each sort by the sizes that are reported, so it may show a runaway that wasn't shrunk.
 
 ## What a search costs
 Each plan is a whole run, and there are about 40 plans for each firing, or more when many timers are pending. So twice the firings take four times as long, and each extra disturbance multiplies the cost. These times are for a trivial step, with the default limits unless a row says otherwise. A built program takes about as long as an optimized test.
@@ -195,19 +185,17 @@ Each plan is a whole run, and there are about 40 plans for each firing, or more 
 | A wait of 100ms on the calendar, which polls every 1ms, with `run_for: 1h` | 105 s | 40 s |
 | The same with `max_firings: 10_000` | 2 s | 1 s |
 
-**A test is stopped after 30 s.** To give it longer, begin it with a line such as `set_time_limit(5m)`. To make it faster, run `stet test --optimized`, which takes a few seconds more to build. Or give it less to search, with a shorter `run_for`, fewer disturbances, or just the kinds that you need on top of `Limits.calm`.
-
-**A disturbance that adds firings costs more** than the run on time suggests, since each run with it is longer. With two disturbances, each added firing is disturbed too.
+To give a test longer than 30 s, begin it with a line such as `set_time_limit(5m)`. To make it faster, run `stet test --optimized`, or search less, with a shorter `run_for` or fewer disturbances. A disturbance that adds firings costs more than the run on time suggests:
 - A ticker that keeps to a schedule catches up on every tick that it missed. Lower `max_suspension` and `max_lateness`, and `max_jump_forward` if its schedule follows the calendar.
 - A wait on the calendar is lengthened by a jump back. Lower `max_jump_back`, or `run_for`.
-- A runaway goes on until `max_firings` or `max_timers`, and a stall until `max_immediate_firings`. Lower those to a little more than any healthy run needs, even a disturbed one, and the loop is reported much sooner.
+- A loop goes on until `max_firings`, `max_timers` or `max_immediate_firings`. Lower those to a little more than any healthy run needs, even a disturbed one.
 
-A long list is cheapest in the order in which its timers were set. In another order, its cost can grow with the square of its length. With 2,000 different labels pending, a plain test of 100 firings took 1 s with the list in order, and 25 s with it backward.
+Give a service's long list in the order in which its timers were set, or its cost can grow with the square of its length.
 
-**Memory.** With small labels, a runaway takes 200 to 400 MB at the default limits. It takes more if a single step sets millions of timers. A finding takes under 1 KB, plus the timers that it leaves running. Those take little more than their labels if they were set together with one delay, and otherwise about 80 bytes each. So the 79,800 findings of 400 tied timers take 50 MB, or 350 MB if each leaves all 400 running.
+With small labels, a runaway takes 200 to 400 MB at the default limits, or more if a single step sets millions of timers. A finding takes under 1 KB, plus about 80 bytes for each timer that it leaves running, or little more than their labels if they were set together with one delay. So the 79,800 findings of 400 tied timers take 50 MB, or 350 MB if each leaves all 400 running.
 
 ## What's proved
-These are proved for a step function that makes any calls to the clock in any order, and a check and a list that can give any answer after any number of steps, with texts as labels (proved.stet). They're about calls that return, so they say nothing once your code panics.
+The rules below are proved for a step function that makes any calls to the clock in any order, and a check and a list that can give any answer after any number of steps, with texts as labels (proved.stet). They're about calls that return, so they say nothing once your code panics.
 
 **Timers**
 - No timer fires before its deadline, and in an undisturbed run each one that fires does so exactly at its deadline.
@@ -235,7 +223,7 @@ These are proved for a step function that makes any calls to the clock in any or
 
 **The search**
 
-A *problem* here is one of four kinds: a failed check, timers left running, a stall or a runaway. It's *reported* if the report has some finding of that kind. **That isn't a finding for each bug:** if two timers can leak, the report may name only one.
+Here a problem is *reported* if the report has some finding of its kind, which doesn't mean a finding for each bug.
 - Replaying a finding succeeds, whether or not it's rounded, and gives the problem and the ending that were reported. It has as many timers pending, and the same first three. If that problem is timers left running, they're all the same ones.
 - A problem that shows on time is reported.
 - Unless the run on time was stalled or a runaway, each timer that fires in it is tried with the largest lateness, suspension, jumps and lag that your limits allow. If `replay` accepts one of those and shows a problem, that problem is reported.
@@ -248,11 +236,14 @@ A *problem* here is one of four kinds: a failed check, timers left running, a st
 - The search checks each plan against the limits before it runs it, and again as it reports it. That check is proved to match the limits.
 
 ## What's only tested
-- **The clock,** against a plain model on generated programs: the order of ties and overdue timers, swaps, suspensions, `finish`, where a runaway is cut off, and that a disturbance happens when it gets its chance.
-- **Which plans are tried,** against a search that replays every plan of up to three disturbances, on programs so small that no size is skipped. That covers swaps, lags, combinations, services with lists, that each distinct finding is reported once, and that a run that was cut off isn't disturbed further. The sizes below each limit are compared with a plain list of those promised above, and the places that a late timer reaches with a replay of every lateness.
-- **Shrinking.** Examples check that each disturbance in a plan is shrunk, and generated programs check which runaways are shrunk, and that a shrunk, unrounded finding goes away when its last one is a microsecond smaller. Bisection may not find the smallest size of all, if a problem comes and goes as the size grows.
-- **That rounding changes no finding's problem or place in the report, nor the count of plans.** Generated programs compare each rounded report with the exact one, rounded in a plain way.
-- **Costs.** Tests count the plans and the allocated bytes of small searches, and test/full_size.sh checks the answers and peak memory of large ones. The times above were measured by hand.
-- **That a step can't copy its clock, make another or reach inside it,** even in a test. The compiler refuses those, and test/one_clock.sh tries each way.
-- **That a program with no list can use labels that have no `==`,** by an example.
-- **The words** of summaries and timelines, which finding a summary picks, and the default limits, by examples. Generated programs check that a summary says "no problems" just when there are none.
+- **The clock** is compared with a plain model on generated programs. That covers the order of ties and overdue timers, swaps, suspensions, `finish`, where a runaway is cut off, and that a disturbance happens when it gets its chance.
+- **The plans that are tried** are compared with a search that replays every plan of up to three disturbances, on programs so small that no size is skipped. That covers swaps, lags, combinations, services with lists, that each distinct finding is reported once, and that a run that was cut off isn't disturbed further. The sizes below each limit are compared with a plain list of those promised above, and the places that a late timer reaches with a replay of every lateness.
+- **Shrinking** has examples which check that each disturbance in a plan is shrunk, and generated programs check which runaways are shrunk, and that a shrunk, unrounded finding goes away when its last one is a microsecond smaller. Bisection may not find the smallest size of all, if a problem comes and goes as the size grows.
+- **Rounding** is compared with a plain version on generated programs. That checks that it changes no finding's problem or place in the report, nor the count of plans.
+- **Costs** are tested by counting the plans and the allocated bytes of small searches, and test/full_size.sh checks the answers and peak memory of large ones. The times above were measured by hand.
+- **A step can't copy its clock,** make another or reach inside it, even in a test. The compiler refuses those, and test/one_clock.sh tries each way.
+- **Labels with no `==`** are tried in an example with no list.
+- **The words** of summaries and timelines, which finding a summary picks, and the default limits are tested by examples. Generated programs check that a summary says "no problems" just when there are none.
+- **The examples above** are run by test/readme.sh, which compares their output with what's shown.
+
+NOTES.md has the finer rules, and AGENTS.md says where the code and the tests are.
