@@ -240,7 +240,7 @@ Here a problem is *reported* if the report has some finding of its kind, which d
 - **The plans that are tried** are compared with a search that replays every plan of up to three disturbances, on programs so small that no size is skipped. That covers swaps, lags, combinations, services with lists, that each distinct finding is reported once, and that a run that was cut off isn't disturbed further. The sizes below each limit are compared with a plain list of those promised above, and the places that a late timer reaches with a replay of every lateness.
 - **Shrinking** has examples which check that each disturbance in a plan is shrunk, and generated programs check which runaways are shrunk, and that a shrunk, unrounded finding goes away when its last one is a microsecond smaller. Bisection may not find the smallest size of all, if a problem comes and goes as the size grows.
 - **Rounding** is compared with a plain version on generated programs. That checks that it changes no finding's problem or place in the report, nor the count of plans.
-- **Costs** are tested by counting the plans and the allocated bytes of small searches, and test/full_size.sh checks the answers and peak memory of large ones. The times above were measured by hand.
+- **Costs** are tested by counting the plans and the allocated bytes of small searches, and test/full_size.sh and slow/calendar_wait.sh check the answers and peak memory of large ones. The times above were measured by hand.
 - **A step can't copy its clock,** make another or reach inside it, even in a test. The compiler refuses those, and test/one_clock.sh tries each way.
 - **Labels with no `==`** are tried in an example with no list.
 - **The words** of summaries and timelines, which finding a summary picks, and the default limits are tested by examples. Generated programs check that a summary says "no problems" just when there are none.

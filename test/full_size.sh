@@ -92,8 +92,18 @@ expect() {
   running="$running $!"
 }
 
-expect 1000 "wait" "100 findings from" "And 99 more like it" \
-  "If the calendar jumps back 999.900001s just before poll (#0, deadline 1ms), timers keep firing past max_firings: poll (#1000000, deadline 1000.001s)."
+finish() {
+  status=0
+  for id in $running; do wait "$id" || status=1; done
+  exit $status
+}
+
+# This case takes about a minute, so only slow/calendar_wait.sh asks for it.
+if [ "$1" = wait ]; then
+  expect 1000 "wait" "100 findings from" "And 99 more like it" \
+    "If the calendar jumps back 999.900001s just before poll (#0, deadline 1ms), timers keep firing past max_firings: poll (#1000000, deadline 1000.001s)."
+  finish
+fi
 
 expect 1000 "storm 3" "1 finding from 1 plan:" \
   "Even on time, timers keep firing past max_firings: 0 (#1000000, deadline 190ms), 1 (#1000001, deadline 190ms), 1 (#1000002, deadline 190ms) and 999999 more."
@@ -115,6 +125,4 @@ expect 500 "crowd that runs_away" "$all" "$swap timers keep firing past max_firi
 expect 500 "ticker 100 late 50" "no problems" "under 100,000 plans"
 expect 500 "ticker 1000 late 1000" "no problems" "under 100,000 plans"
 
-status=0
-for id in $running; do wait "$id" || status=1; done
-exit $status
+finish
